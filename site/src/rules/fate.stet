@@ -11,22 +11,28 @@ pub type Romance = wedding | refusal | voyage
 pub type Peril = storm | frost | fire | debt
 pub type Homecoming = welcomed | turned_away | too_proud
 
-pub data Fate {
-  id: Int,
-  comma: Comma,
-  steward: Person,  // The heir who runs the farm while Rose is small.
-  venture: Venture,
-  prospers: Bool,
-  wanderer: Person,  // Someone left out, who writes home and at last comes back.
-  lodger: Person?,   // Someone else left out, to whom the steward gives a room.
-  romance: Romance,
-  peril: Peril,       // What threatens the pear tree.
-  rescuer: Person?,   // Who saves it.
-  stranger: Person?,  // Whom Rose takes in during the war.
-  steward_dies: Bool,
-  homecoming: Homecoming,
-  replants: Bool,  // Whether Rose would plant another pear tree, if the old one were lost.
+pub type Fate {
+  pub readonly id: Int,
+  pub readonly comma: Comma,
+  pub readonly steward: Person,  // The heir who runs the farm while Rose is small.
+  pub readonly venture: Venture,
+  pub readonly prospers: Bool,
+  pub readonly wanderer: Person,  // Someone left out, who writes home and at last comes back.
+  pub readonly lodger: Person?,   // Someone else left out, whom the steward houses.
+  pub readonly romance: Romance,
+  pub readonly peril: Peril,       // What threatens the pear tree.
+  pub readonly rescuer: Person?,   // Who saves it.
+  pub readonly stranger: Person?,  // Whom Rose takes in during the war.
+  pub readonly steward_dies: Bool,
+  pub readonly homecoming: Homecoming,
+  pub readonly replants: Bool,  // Whether Rose would replace a lost pear tree.
 }
+  // Only an heir runs the farm or saves its tree, and only someone left out has to ask for a room.
+  claim inherits(@comma, @steward) and @steward != :rose
+  claim if @rescuer is some(rescuer) { inherits(@comma, rescuer) }
+  claim is_left_out(@comma, @wanderer)
+  claim if @lodger is some(lodger) { is_left_out(@comma, lodger) and lodger != @wanderer }
+  claim if @stranger is some(stranger) { not stranger.is_family }
 
 // Each number is a chance in a hundred.
 data Temper { ventures: (Venture, Venture), thrift: Int, kindness: Int }
@@ -93,7 +99,6 @@ const strangers: List<Person> = [
 
 pub fn fate_of(id: Int, comma: Comma) -> Fate {
   claim result.id == id and result.comma == comma
-  claim result.keeps_to_the_will()
 
   weather = Dice.of_weather(id)
   dice = Dice.of_household(id, comma)
@@ -121,20 +126,6 @@ pub fn fate_of(id: Int, comma: Comma) -> Fate {
     homecoming: choose_homecoming(dice.roll(:homecoming, 100) - kindness / 2, steward_dies),
     replants: dice.chance(:replanting, 60),
   }
-}
-
-// Only an heir runs the farm or saves its tree, and only someone left out has to ask for a room.
-pub spec fn Fate.keeps_to_the_will(self) -> Bool {
-  inherits(@comma, @steward)
-    and @steward != :rose
-    and is_left_out(@comma, @wanderer)
-    and (if @rescuer is some(rescuer) { inherits(@comma, rescuer) } else { true })
-    and (if @lodger is some(lodger) {
-      is_left_out(@comma, lodger) and lodger != @wanderer
-    } else {
-      true
-    })
-    and (if @stranger is some(stranger) { not stranger.is_family } else { true })
 }
 
 // Rose is the last of the heirs, and is too young.

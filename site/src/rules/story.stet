@@ -29,26 +29,39 @@ pub type Scene =
   | replanting
   | finale
 
-pub fn scenes(fate: Fate) -> List<Scene> {
-  var story: List<Scene> = [:reading, :parting, :venture, :letter]
-  story.push(if fate.prospers { :success } else { :failure })
-  if fate.lodger is some(lodger) { story.push(:room_given(lodger)) }
-  story.push(:courtship)
-  story.push(:peril)
-  story.push(if fate.rescuer is some(rescuer) { :pear_saved(rescuer) } else { :pear_lost })
-  story.push(:war)
-  if fate.stranger is some(stranger) { story.push(:rose_takes_in(stranger)) }
-  story.push(if fate.steward_dies { :funeral } else { :dance })
-  story.push(:knock)
-  story.push(match fate.homecoming {
+pub fn scenes(fate: Fate) -> List<Scene> { childhood(fate) + middle_years(fate) + late_years(fate) }
+
+fn childhood(fate: Fate) -> List<Scene> {
+  claim every guest: Person { result.has(:room_given(guest)) == (fate.lodger == guest) }
+
+  fortune: Scene = if fate.prospers { :success } else { :failure }
+  var act: List<Scene> = [:reading, :parting, :venture, :letter, fortune]
+  if fate.lodger is some(lodger) { act.push(:room_given(lodger)) }
+  act
+}
+
+fn middle_years(fate: Fate) -> List<Scene> {
+  claim every guest: Person {
+    result.has(:rose_takes_in(guest)) == (fate.stranger == guest)
+  }
+
+  outcome: Scene = if fate.rescuer is some(rescuer) { :pear_saved(rescuer) } else { :pear_lost }
+  var act: List<Scene> = [:courtship, :peril, outcome, :war]
+  if fate.stranger is some(stranger) { act.push(:rose_takes_in(stranger)) }
+  act
+}
+
+fn late_years(fate: Fate) -> List<Scene> {
+  answer: Scene = match fate.homecoming {
     :welcomed => :rose_takes_in(fate.wanderer)
     :turned_away => :turned_away
     :too_proud => :too_proud
-  })
+  }
 
-  if fate.rescuer is none and fate.replants { story.push(:replanting) }
-  story.push(:finale)
-  story
+  var act: List<Scene> = [if fate.steward_dies { :funeral } else { :dance }, :knock, answer]
+  if fate.rescuer is none and fate.replants { act.push(:replanting) }
+  act.push(:finale)
+  act
 }
 
 // Scenes that share a year here happen on the same night.

@@ -32,7 +32,20 @@ test "the same weather and the same stranger come wherever the comma is" (
 }
 
 test "most of a thousand farms with the same heirs have a plot of their own" (comma: Comma) {
-  plots = Set.of(List.filled_by(1000, id => fate.Fate { ..fate_of(id, comma), id: 0 }))
+  fates = List.filled_by(1000, id => fate_of(id, comma))
+  plots = Set.of(
+    fates.map(
+      fate => (
+        scenes(fate),
+        fate.steward,
+        fate.venture,
+        fate.wanderer,
+        fate.romance,
+        fate.peril,
+        fate.replants,
+      )
+    )
+  )
   expect plots.size > 850
 }
 
