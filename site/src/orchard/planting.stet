@@ -6,11 +6,12 @@ import ../vector { Vector }
 import ./crowns { Ground, Leaf }
 
 const rows = 5
+pub const tree_count: Int = rows * rows
 const copies_in_a_tree = 4000
-const row_spacing = 132.0
-const widest_angle = 1.02
-const trunk_height = 26.0
-const crown_height = 66.0
+const row_spacing = 122.0
+const widest_angle = 1.06
+const trunk_height = 22.0
+const crown_height = 62.0
 
 pub data Plot {
   at: Vector,
@@ -22,6 +23,8 @@ pub data Plot {
 // `plots` and `descendants` have an entry for each copy in the lineage.
 pub data Orchard { lineage: Lineage, plots: List<Plot>, descendants: List<Int> = [] }
 
+// The first copies are the trees' feet, and the next are the tops of their trunks, in the same
+// order.
 pub fn plant() -> Orchard {
   first = Plot { at: Vector {}, bend: Vector(0.0, 1.0), reach: 0.0, shine: 1.0 }
   var orchard = Orchard { lineage: Lineage(), plots: [first] }

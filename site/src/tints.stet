@@ -1,0 +1,18 @@
+// The colors that carry a meaning, for the canvas and the panels alike.
+import ./rules/will { Comma }
+
+pub data Tint { red: F64, green: F64, blue: F64 }
+
+pub const rose = Tint { red: 255.0, green: 128.0, blue: 160.0 }
+
+// Amber, blue and silver can be told apart by people who can't tell red from green.
+pub table of_reading(comma: Comma) -> Tint {
+  :after_mary => Tint { red: 250.0, green: 196.0, blue: 112.0 }
+  :after_ann  => Tint { red: 112.0, green: 186.0, blue: 245.0 }
+  :after_lee  => Tint { red: 222.0, green: 226.0, blue: 232.0 }
+}
+
+// This color as CSS, darkened if `light` is under 1.
+pub fn Tint.css(self, light: F64 = 1.0, alpha: F64 = 1.0) -> Text {
+  "rgb({(@red * light).round()} {(@green * light).round()} {(@blue * light).round()} / {alpha})"
+}
