@@ -1,4 +1,6 @@
 // And Rose: a hundred thousand copies of one will, and the farm that each of them leaves.
+import widgets/tooltips
+import ./views/desk { Desk }
 import ./views/stage { Stage }
 
 view Page() {
@@ -10,5 +12,7 @@ view Page() {
       </p>
     </header>
     <Stage/>
+    <Desk/>
+    <tooltips.Tooltips/>
   </main>
 }

@@ -1,8 +1,79 @@
-import test_tabs { css, open_tab }
+import test_tabs { BrowserTab, css, wait }
+import ./driving { click_farm, open_still, reading_shown }
 
 with test_tabs
 
-test "the page opens on the orchard" {
-  tab = open_tab("/")
-  expect tab.texts(css("h1")) == ["And Rose"] and tab.is_visible(css("canvas"))
+fn sentence(tab: BrowserTab) -> Text { tab.texts(css(".sentence"))[0].replace(" ,", ",") }
+
+test "the heirs follow the comma as it's dragged, before it's let go" {
+  tab = open_still("/")
+  expect sentence(tab) == "Mary Ann Lee, and Rose"
+  expect tab.texts(css(".heirs span")) == ["Mary Ann Lee", "Rose"]
+  tab.hover(css(".comma"))
+  tab.pointer_down()
+  tab.point_at("The comma", 185.0, 30.0)
+  expect sentence(tab) == "Mary Ann, Lee and Rose"
+  expect tab.texts(css(".heirs span")) == ["Mary Ann", "Lee", "Rose"]
+  tab.point_at("The comma", -60.0, -90.0)
+  tab.pointer_up()
+  tab.point_at("The comma", 300.0, 30.0)
+  expect sentence(tab) == "Mary, Ann Lee and Rose"
+  expect tab.texts(css(".heirs span")) == ["Mary", "Ann Lee", "Rose"]
+  expect tab.texts(css(".left-out span")) == ["Mary Ann", "Lee", "Mary Ann Lee"]
+}
+
+test "a drag that's interrupted puts the comma back" {
+  tab = open_still("/")
+  tab.finger_down("The comma", 270.0, 30.0)
+  tab.finger_move("The comma", 20.0, 30.0)
+  expect sentence(tab) == "Mary, Ann Lee and Rose"
+  tab.cancel_touch()
+  expect sentence(tab) == "Mary Ann Lee, and Rose"
+  tab.point_at("The comma", 20.0, 30.0)
+  tab.pointer_down()
+  tab.press("escape")
+  tab.pointer_up()
+  expect sentence(tab) == "Mary Ann Lee, and Rose"
+}
+
+// Copy 6 is the foot of the middle tree in the third row. Behind it are 12 and 20, and beside it
+// is 7.
+test "lamps change in a copy and its descendants alone, and change back" {
+  tab = open_still("/")
+  watched = [6, 12, 20, 7, 2]
+  expect watched.map(id => reading_shown(tab, id))
+    == ["silver", "silver", "silver", "silver", "silver"]
+  tab.press_in("The comma", "left")
+  expect watched.map(id => reading_shown(tab, id)) == ["blue", "blue", "blue", "silver", "silver"]
+  expect tab.is_visible("The lamps changed in 36,000 houses.")
+  expect tab.is_visible("Put back 1 comma")
+  tab.press_in("The comma", "right")
+  expect watched.all(id => reading_shown(tab, id) == "silver")
+  expect not tab.is_visible("Put back 1 comma")
+}
+
+test "a change reaches the nearer lamps first" {
+  tab = open_still("/")
+  tab.set_reduced_motion(false)
+  tab.set_frame_rate(10)
+  tab.press_in("The comma", "home")
+  wait(500ms)
+  expect reading_shown(tab, 20) == "silver"
+  wait(2s)
+  expect reading_shown(tab, 20) == "amber"
+}
+
+test "a click puts a copy on the desk, and a bead leads back to its source" {
+  tab = open_still("/")
+  click_farm(tab, 20)
+  expect tab.texts(css(".paper h2")) == ["Copy No. 21"]
+  expect tab.is_visible("Drag the comma. 3,999 copies descend from this one.")
+  expect tab.count(css(".bead")) == 5
+  tab.press_in("The comma", "left")
+  tab.click("Copy No. 1")
+  tab.press_in("The comma", "left")
+  expect tab.is_visible("The lamps changed in 100,000 houses.")
+  expect reading_shown(tab, 20) == "amber" and reading_shown(tab, 7) == "blue"
+  tab.click("Put back 2 commas")
+  expect reading_shown(tab, 20) == "silver" and reading_shown(tab, 7) == "silver"
 }

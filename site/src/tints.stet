@@ -1,4 +1,4 @@
-// The colors that carry a meaning, for the canvas and the panels alike.
+// The colors that carry a meaning, on the canvas. style.css has the same ones for the panels.
 import ./rules/will { Comma }
 
 pub data Tint { red: F64, green: F64, blue: F64 }

@@ -1,9 +1,53 @@
-// The hundred thousand copies, and where their commas are now.
+// The hundred thousand copies, where their commas are now, and which one is on the desk.
 import ../orchard/planting
-import ../rules/commas as punctuation
+import ../orchard/ripple { Ripple }
+import ../rules/commas as punctuation { Move }
+import ../rules/will { Comma }
+import ./motion
 
-// This one was picked by eye, for an orchard that's mostly silver and has all three readings.
+// These were picked by eye. The orchard is mostly silver, and nine trees descend from that copy.
 const clerks_seed = 3
+const first_choice = 6
 
 pub var orchard = planting.plant()
-pub var commas = punctuation.as_copied(@orchard.lineage, clerks_seed)
+var as_copied = punctuation.as_copied(@orchard.lineage, clerks_seed)
+pub var commas = copy @as_copied
+pub var chosen = first_choice
+
+pub var last_change: Ripple? = none
+pub var ripple_progress = 0.0
+pub var news = ""
+
+pub live comma = @commas[@chosen]
+pub live moves = punctuation.moves_between(@orchard.lineage, @as_copied, @commas)
+
+// People count copies from 1.
+pub fn number(id: Int) -> Text { "No. {(id + 1).with_commas()}" }
+
+pub fn choose(id: Int) { @chosen = id }
+
+pub fn move_comma(move: Move) {
+  if move.to != @commas[move.id] {
+    change_to(punctuation.moved(@orchard.lineage, @commas, move))
+  }
+}
+
+pub fn put_all_back() { change_to(@as_copied) }
+
+fn change_to(take after: List<Comma>) {
+  before = replace(edit @commas, after)
+  change = Ripple(@orchard.plots, before, @commas)
+  @news = "The lamps changed in {change.lamp_count.with_noun("house", "houses")}."
+  @last_change = change
+  spread_news()
+}
+
+action spread_news() {
+  restart if running
+
+  @ripple_progress = 0.0
+  await motion.over(1.6, share => @ripple_progress = share)
+  @last_change = none
+  await sleep(4s)
+  @news = ""
+}

@@ -1,6 +1,10 @@
 // Paints the orchard as it is now.
 import browser
+import math { tau }
 import ../orchard/branches { Branches }
+import ../orchard/camera { Camera }
+import ../orchard/planting { Plot, tree_count }
+import ../orchard/ripple { Lamp }
 import ../orchard/specks { Raster }
 import ../state/estate
 import ../state/viewpoint
@@ -15,14 +19,25 @@ var limbs = Branches(estate.orchard)
 var speck_layer = OffscreenCanvas(1, 1)
 
 pub fn paint(pen: CanvasRenderingContext2D) {
+  camera = viewpoint.camera
   pen.fill_style = "#0a0e1b"
-  pen.fill_rect(0, 0, viewpoint.camera.frame.x, viewpoint.camera.frame.y)
-  @limbs.paint(pen, estate.orchard, viewpoint.camera)
-  paint_specks(pen)
+  pen.fill_rect(0, 0, camera.frame.x, camera.frame.y)
+  @limbs.paint(pen, estate.orchard, camera)
+
+  // A rose thread runs from the first copy to the chosen one.
+  ancestry = estate.orchard.lineage.ancestry(estate.chosen)
+  branches.stroke_branches(pen, estate.orchard, camera, ancestry, 1.6, tints.rose.css(light: 0.6))
+  paint_specks(pen, camera)
+  paint_choice(pen, camera)
 }
 
-fn paint_specks(pen: CanvasRenderingContext2D) {
-  camera = viewpoint.camera
+fn lamp_of(id: Int, plot: Plot) -> Lamp {
+  comma = estate.commas[id]
+  change = estate.last_change else return Lamp { comma }
+  change.lamp(estate.ripple_progress, id, plot.reach, comma)
+}
+
+fn paint_specks(pen: CanvasRenderingContext2D, camera: Camera) {
   sharpness =
     min(window.device_pixel_ratio, (most_speck_pixels / (camera.frame.x * camera.frame.y)).sqrt())
   raster = Raster {
@@ -30,24 +45,41 @@ fn paint_specks(pen: CanvasRenderingContext2D) {
     height: (camera.frame.y * sharpness).to_int_clamped(1, 8192),
   }
 
+  radius = farm_radius * camera.scale * sharpness
+
+  // Moonlight gives the crowns their shape from afar, but would bleach a farm that's near.
+  moonlight = min(1.0, 0.6 / radius)
   var pixels = List.filled(4 * raster.width * raster.height, u8(0))
   for id, plot in estate.orchard.plots {
     if not camera.sees(plot.at, farm_radius) { continue }
-    tint = tints.of_reading(estate.commas[id])
-    raster.add_speck(
-      edit pixels,
-      camera.to_screen(plot.at) * sharpness,
-      farm_radius * camera.scale * sharpness,
-      tint,
-      0.3 + 2.2 * plot.shine * plot.shine,
-    )
+    lamp = lamp_of(id, plot)
+    light = 0.62 + 0.3 * plot.shine + moonlight * (2.3 * plot.shine * plot.shine - 0.3)
+    at = camera.to_screen(plot.at) * sharpness
+    tint = tints.of_reading(lamp.comma)
+    if id < tree_count {
+      // The foot of a tree stands alone, and would be lost at its true size.
+      raster.add_speck(edit pixels, at, max(radius, 2.2 * sharpness), tint, 0.8)
+    } else {
+      raster.add_speck(edit pixels, at, radius, tint, light * (1.0 + 2.5 * lamp.flare))
+    }
   }
 
   @speck_layer.width = raster.width
   @speck_layer.height = raster.height
   layer_pen = @speck_layer.get_context("2d") else return
   layer_pen.put_image_data(ImageData(Uint8ClampedArray(pixels), raster.width), 0, 0)
-  pen.global_composite_operation = :lighter
+  pen.global_composite_operation = :lighten
   pen.draw_image(@speck_layer, 0, 0, camera.frame.x, camera.frame.y)
   pen.global_composite_operation = :source_over
+}
+
+fn paint_choice(pen: CanvasRenderingContext2D, camera: Camera) {
+  at = camera.to_screen(estate.orchard.plots[estate.chosen].at)
+  pen.begin_path()
+  pen.arc(at.x, at.y, max(8.0, farm_radius * camera.scale + 4.0), 0, tau)
+  for (width, color) in [(5.0, tints.rose.css(light: 0.1)), (2.0, tints.rose.css())] {
+    pen.line_width = width
+    pen.stroke_style = color
+    pen.stroke()
+  }
 }

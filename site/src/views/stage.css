@@ -16,3 +16,18 @@ canvas {
 }
 
 canvas:active { cursor: grabbing }
+
+.news {
+  position: absolute;
+  top: 0.9rem;
+  left: 1.1rem;
+  margin: 0;
+  padding: 0 0.5rem;
+  font-size: 1.1rem;
+  font-style: italic;
+  background: rgb(10 14 27 / 0.8);
+  border-radius: var(--radius);
+  pointer-events: none;
+}
+
+.put-back { position: absolute; top: 0.75rem; right: 0.75rem }

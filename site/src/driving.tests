@@ -1,0 +1,42 @@
+// What the page tests share.
+import test_tabs { BrowserTab, TestColor, css, open_blank_tab, wait }
+import ./orchard/camera { Camera }
+import ./orchard/planting
+import ./vector { Vector }
+
+pub fn canvas() -> Text { css(".stage canvas") }
+
+// Opens the page with its animations turned off, so that each step's result shows at once.
+pub fn open_still(address: Str) -> BrowserTab {
+  tab = open_blank_tab()
+  tab.set_reduced_motion(true)
+  tab.visit(address)
+  wait(50ms)
+  tab
+}
+
+pub fn frame(tab: BrowserTab) -> Vector {
+  box = tab.bounding_box(canvas())
+  Vector(box.width, box.height)
+}
+
+// Where a farm is on the canvas, while the whole orchard is in view.
+pub fn farm_pixel(tab: BrowserTab, id: Int) -> Vector {
+  Camera.overview(frame(tab)).to_screen(planting.plant().plots[id].at)
+}
+
+pub fn click_farm(tab: BrowserTab, id: Int) {
+  pixel = farm_pixel(tab, id)
+  tab.point_at(canvas(), pixel.x, pixel.y)
+  tab.pointer_down()
+  tab.pointer_up()
+}
+
+pub fn reading_shown(tab: BrowserTab, id: Int) -> Text { color_shown(tab, farm_pixel(tab, id)) }
+
+pub fn color_shown(tab: BrowserTab, pixel: Vector) -> Text {
+  TestColor { r, g, b, .. } = tab.color_at(canvas(), pixel.x.floor(), pixel.y.floor())
+  if r + g + b < 300 { return "dark" }
+  if r > g + 60 and b > g { return "rose" }
+  if r > b + 40 { "amber" } else if b > r + 50 { "blue" } else { "silver" }
+}

@@ -1,0 +1,57 @@
+// The copy that's been chosen: its words, its heirs and its line of descent.
+import ../rules/commas { Move }
+import ../rules/will
+import ../state/estate
+import ./sentence { Sentence }
+
+pub view Desk() {
+  <section class="desk reading-{estate.comma.name}" aria-label="The chosen copy">
+    <div class="paper">
+      <h2>"Copy {estate.number(estate.chosen)}"</h2>
+      <p>"I leave Pear Tree Farm to"</p>
+      <Sentence
+        key={estate.chosen}
+        comma={estate.comma}
+        on.move={estate.move_comma(Move { id: estate.chosen, to: value })}
+      />
+      <small>"Drag the comma. {reach_of(estate.orchard.descendants[estate.chosen])}"</small>
+    </div>
+    <div class="reading">
+      <dl>
+        <dt>"Heirs"</dt>
+        <dd class="heirs">
+          for heir in will.heirs(estate.comma) {
+            <span class.rose={heir == :rose}>{heir.called}</span>
+          }
+        </dd>
+        <dt>"Left out"</dt>
+        <dd class="left-out">
+          for relative in will.left_out(estate.comma) { <span>{relative.called}</span> }
+        </dd>
+        <dt>"Copied via"</dt>
+        <dd class="ancestry"><Ancestry/></dd>
+      </dl>
+    </div>
+  </section>
+}
+
+fn reach_of(descendants: Int) -> Text {
+  match descendants {
+    0 => "No copy descends from this one."
+    1 => "One copy descends from this one."
+    else => "{descendants.with_commas()} copies descend from this one."
+  }
+}
+
+// A bead for each copy from the first to this one. Where the color changes, the comma slipped.
+view Ancestry() {
+  for id in estate.orchard.lineage.ancestry(estate.chosen) {
+    <button
+      class="plain bead reading-{estate.commas[id].name}"
+      aria-label="Copy {estate.number(id)}"
+      aria-pressed={id == estate.chosen}
+      data-tip="{estate.number(id)}: “{estate.commas[id].sentence}”"
+      on.click={estate.choose(id)}
+    ></button>
+  }
+}
