@@ -43,4 +43,4 @@ main > header p { margin: 0.4rem 0 0; color: var(--pewter); line-height: 1.35 }
 /* The color of each reading, as in src/tints.stet. */
 .reading-after_mary { --tint: rgb(250 196 112) }
 .reading-after_ann { --tint: rgb(112 186 245) }
-.reading-after_lee { --tint: rgb(222 226 232) }
+.reading-after_lee { --tint: rgb(216 222 236) }

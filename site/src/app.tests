@@ -1,5 +1,5 @@
 import test_tabs { BrowserTab, css, wait }
-import ./driving { click_farm, open_still, reading_shown }
+import ./driving { canvas, click_farm, open_still, reading_shown }
 
 with test_tabs
 
@@ -76,4 +76,15 @@ test "a click puts a copy on the desk, and a bead leads back to its source" {
   expect reading_shown(tab, 20) == "amber" and reading_shown(tab, 7) == "blue"
   tab.click("Put back 2 commas")
   expect reading_shown(tab, 20) == "silver" and reading_shown(tab, 7) == "silver"
+}
+
+test "the buttons and the keys zoom, and Enter chooses the farm in the middle" {
+  tab = open_still("/")
+  expect tab.is_disabled("Zoom out")
+  tab.click("Zoom in")
+  expect tab.is_enabled("Zoom out")
+  tab.press_in(canvas(), "0")
+  expect tab.is_disabled("Zoom out")
+  tab.press_in(canvas(), "enter")
+  expect tab.texts(css(".paper h2")) != ["Copy No. 7"]
 }

@@ -9,7 +9,7 @@ pub const rose = Tint { red: 255.0, green: 128.0, blue: 160.0 }
 pub table of_reading(comma: Comma) -> Tint {
   :after_mary => Tint { red: 250.0, green: 196.0, blue: 112.0 }
   :after_ann  => Tint { red: 112.0, green: 186.0, blue: 245.0 }
-  :after_lee  => Tint { red: 222.0, green: 226.0, blue: 232.0 }
+  :after_lee  => Tint { red: 216.0, green: 222.0, blue: 236.0 }
 }
 
 // This color as CSS, darkened if `light` is under 1.

@@ -141,3 +141,7 @@ pub fn Orchard.pick(self, point: Vector, reach: F64) -> Int? {
 
   best
 }
+
+pub fn Orchard.nearest_to(self, point: Vector) -> Int {
+  nearest(@plots.map(plot => Leaf { at: plot.at, shine: plot.shine }), point)
+}

@@ -6,6 +6,9 @@ import ../vector { Vector }
 // A smaller speck would twinkle as it crossed from one pixel to the next.
 const least_radius = 0.55
 
+// Any brighter, and a speck would lose its color.
+const most_light = 1.25
+
 // The size of a picture that has four bytes for each pixel.
 pub data Raster { width: Int, height: Int }
 
@@ -22,7 +25,8 @@ pub fn Raster.add_speck(self, edit pixels: [u8], at: Vector, radius: F64, tint: 
     down = F64(row) + 0.5 - at.y
     for column in left..right {
       across = F64(column) + 0.5 - at.x
-      cover = min(edge - (across * across + down * down).sqrt(), 1.0) * strength
+      inside = min(edge - (across * across + down * down).sqrt(), 1.0)
+      cover = min(inside * strength, most_light)
       if cover <= 0.0 { continue }
       pixel = 4 * (row * @width + column)
       pixels[pixel] = brightened(pixels[pixel], tint.red * cover)
@@ -41,5 +45,5 @@ test "a speck lights the pixel that it's on, and one off the edge lights nothing
   var pixels = List.filled(12, u8(0))
   raster.add_speck(edit pixels, Vector(-9.0, 0.5), 2.0, tint, 1.0)
   raster.add_speck(edit pixels, Vector(2.5, 0.5), 1.0, tint, 1.5)
-  expect pixels == [0, 0, 0, 0, 150, 75, 0, 255, 255, 150, 0, 255]
+  expect pixels == [0, 0, 0, 0, 150, 75, 0, 255, 250, 125, 0, 255]
 }

@@ -18,7 +18,6 @@
   background: radial-gradient(ellipse, #f4ead0 55%, #dfcda3);
   border-radius: 2px;
   box-shadow: 0 6px 20px rgb(0 0 0 / 0.6);
-  rotate: -0.5deg;
 }
 
 .paper h2 { margin: 0; color: #6b5a3a; font-size: 0.72rem; letter-spacing: 0.16em; text-transform: uppercase }

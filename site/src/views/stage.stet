@@ -2,6 +2,7 @@
 import browser
 import icons { Icon }
 import extra/gestures
+import extra/zoomable/buttons
 import ../state/estate
 import ../state/viewpoint
 import ../vector { Vector }
@@ -44,11 +45,31 @@ fn tap(event: PointerEvent) {
   estate.choose(id)
 }
 
+// The keyboard has no pointer, so Enter chooses the farm that's nearest to the middle of the frame.
+fn press(event: KeyEvent) {
+  camera = viewpoint.camera
+  if event.key == "Enter" {
+    return estate.choose(estate.orchard.nearest_to(camera.middle))
+  }
+
+  gesture = gestures.key(event, camera.frame.x, camera.frame.y) else return
+  event.prevent_default()
+  viewpoint.steer(gesture)
+}
+
+// The buttons ask to double or halve. A farm is five hundred times nearer than the orchard, so
+// each press goes twice as far as that.
+fn zoom(factor: F64) {
+  viewpoint.zoom_by(factor * factor, estate.orchard.plots[estate.chosen].at)
+}
+
 pub view Stage() {
   <section class="stage" aria-label="The orchard">
     <canvas
       role="img"
       aria-label="A hundred thousand farms, hanging in the trees of a silver orchard"
+      tabindex="0"
+      on.keydown={press(event)}
       on.mount={attach(element)}
       on.pointerdown={if event.button == 0 { @pointers.press(event) }}
       on.pointermove={if @pointers.move(event) is some(motion) { viewpoint.steer(motion) }}
@@ -56,6 +77,11 @@ pub view Stage() {
       on.pointercancel={@pointers.cancel(event)}
       on.wheel.prevent={viewpoint.steer(gestures.wheel(event, always_zooms: true))}
     ></canvas>
+    <buttons.Buttons
+      can_zoom_in={true}
+      can_zoom_out={not viewpoint.is_overview}
+      on.zoom={zoom(value)}
+    />
     <p class="news" role="status">{estate.news}</p>
     if not estate.moves.is_empty() {
       <button class="small put-back" on.click={estate.put_all_back()}>
