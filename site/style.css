@@ -36,6 +36,14 @@ main > header {
   border-right: 1px solid var(--rule);
 }
 
+aside {
+  grid-area: side;
+  display: flex;
+  flex-direction: column;
+  background: var(--panel);
+  border-right: 1px solid var(--rule);
+}
+
 h1 { margin: 0; font-size: 2.5rem; font-weight: 400; line-height: 1.1 }
 h1 em { color: var(--rose) }
 main > header p { margin: 0.4rem 0 0; color: var(--pewter); line-height: 1.35 }

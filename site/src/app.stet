@@ -1,6 +1,7 @@
 // And Rose: a hundred thousand copies of one will, and the farm that each of them leaves.
 import widgets/tooltips
 import ./views/desk { Desk }
+import ./views/filters { Filters }
 import ./views/stage { Stage }
 
 view Page() {
@@ -13,6 +14,7 @@ view Page() {
     </header>
     <Stage/>
     <Desk/>
+    <aside><Filters/></aside>
     <tooltips.Tooltips/>
   </main>
 }

@@ -129,19 +129,16 @@ fn spread(leaves: [Leaf], middle: Vector, axis: Vector) -> F64 {
   leaves.sum(leaf => (leaf.at.dot(axis) - middle.dot(axis)).abs())
 }
 
-// The copy that a press at `point` is for. From far away, hundreds are within a finger's `reach`,
-// and then it's the one with the most descendants, whose comma is the most worth moving.
-pub fn Orchard.pick(self, point: Vector, reach: F64) -> Int? {
-  var best: Int? = none, most = -1
-  for id, plot in @plots {
-    if @descendants[id] > most and plot.at.distance_to(point) <= reach {
-      (best, most) = (id, @descendants[id])
-    }
-  }
-
-  best
+// The copy that a press at `point` is for. From far away, hundreds are within a finger's `reach`.
+// Then it's the lit one with the most descendants, whose comma is the most worth moving.
+pub fn Orchard.pick(self, point: Vector, reach: F64, is_lit: [Bool]) -> Int? {
+  @ids()
+    .filter(id => @plots[id].at.distance_to(point) <= reach)
+    .max_by(id => (is_lit[id], @descendants[id]))
 }
 
 pub fn Orchard.nearest_to(self, point: Vector) -> Int {
-  nearest(@plots.map(plot => Leaf { at: plot.at, shine: plot.shine }), point)
+  @ids().min_by(id => @plots[id].at.distance_to(point)) else panic("an orchard has a first copy")
 }
+
+fn Orchard.ids(self) -> List<Int> { List.filled_by(@plots.size, id => id) }

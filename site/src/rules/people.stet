@@ -23,3 +23,20 @@ claim every person: Person { family.has(person) == person.is_family }
 pub fn roll_call(people: [Person]) -> Text { people.map(person => person.called).join(" and ") }
 
 expect roll_call([:mary, :ann_lee, :rose]) == "Mary and Ann Lee and Rose"
+
+const guests: List<Person> = [
+  :mary, :lee, :mary_ann, :ann_lee, :mary_ann_lee, :foundling, :soldier, :lacemaker, :clerk,
+]
+
+// Those whom Rose might take in, found by name or by description. A name comes before any longer
+// one that contains it, so that typing "Lee" and pressing Enter means Lee.
+pub fn guests_matching(words: Str) -> List<Person> {
+  wanted = words.lower_ascii()
+  guests.filter(guest => {
+    description = "{guest.called} {guest.about}".lower_ascii()
+    wanted.words().all(word => description.contains(word))
+  })
+}
+
+expect guests.all(guest => guests_matching(guest.called).first() == guest)
+expect guests_matching("The clerk") == [:clerk] and guests_matching("") == guests

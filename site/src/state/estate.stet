@@ -1,12 +1,13 @@
 // The hundred thousand copies, where their commas are now, and which one is on the desk.
 import ../orchard/planting
 import ../orchard/ripple { Ripple }
+import ../rules/census
 import ../rules/commas as punctuation { Move }
 import ../rules/will { Comma }
 import ./motion
 
 // These were picked by eye. The orchard is mostly silver, and nine trees descend from that copy.
-const clerks_seed = 3
+pub const clerks_seed = 3
 const first_choice = 6
 
 pub var orchard = planting.plant()
@@ -17,6 +18,9 @@ pub var chosen = first_choice
 pub var last_change: Ripple? = none
 pub var ripple_progress = 0.0
 pub var news = ""
+
+// The films and the filters both read this list.
+pub live fates = census.fates_of(@commas)
 
 pub live comma = @commas[@chosen]
 pub live moves = punctuation.moves_between(@orchard.lineage, @as_copied, @commas)

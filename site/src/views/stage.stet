@@ -4,6 +4,7 @@ import icons { Icon }
 import extra/gestures
 import extra/zoomable/buttons
 import ../state/estate
+import ../state/search
 import ../state/viewpoint
 import ../vector { Vector }
 import ./orchard_picture
@@ -22,7 +23,12 @@ fn attach(element: HTMLCanvasElement) {
 }
 
 task repaint {
-  restart on @canvas is none, viewpoint.camera, estate.commas, estate.chosen, estate.ripple_progress
+  restart on @canvas is none,
+    viewpoint.camera,
+    estate.commas,
+    estate.chosen,
+    estate.ripple_progress,
+    search.filter
 
   element = @canvas else return
   pen = element.get_context("2d") else return
@@ -41,7 +47,7 @@ task repaint {
 fn tap(event: PointerEvent) {
   camera = viewpoint.camera
   point = camera.point_under(Vector(event.x, event.y))
-  id = estate.orchard.pick(point, max(0.5, finger_reach / camera.scale)) else return
+  id = estate.orchard.pick(point, max(0.5, finger_reach / camera.scale), search.passing) else return
   estate.choose(id)
 }
 

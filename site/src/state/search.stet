@@ -1,0 +1,33 @@
+// The filter, and the farms that pass it.
+import ../rules/census { Filter, Wish }
+import ../rules/people { Person }
+import ./estate
+
+pub var filter = Filter {}
+
+// What's been typed in the search for Rose's guests.
+pub var guest_words = ""
+
+pub live passing = estate.fates.map(fate => @filter.passes(fate))
+pub live found = @filter.count(estate.fates)
+
+// How many farms there would be if this were asked for too.
+pub fn count_with(wish: Wish) -> Int { @filter.adding(wish).count(estate.fates) }
+
+pub fn toggle(wish: Wish) { @filter = @filter.toggling(wish) }
+
+// Once the field no longer has a guest's name in it, the filter doesn't ask for that guest.
+pub fn type_guest(words: Str) {
+  @guest_words = words
+  if @filter.wishes.first_where(wish => wish is :rose_took_in(_)) is some(wish) { toggle(wish) }
+}
+
+pub fn pick_guest(guest: Person) {
+  @guest_words = guest.called
+  @filter = @filter.adding(:rose_took_in(guest))
+}
+
+pub fn clear() {
+  @filter = Filter {}
+  @guest_words = ""
+}

@@ -1,0 +1,49 @@
+.filters { flex: 1; min-height: 0; overflow-y: auto; padding: 0 1.5rem 0.75rem }
+
+fieldset { display: grid; gap: 0; margin: 1rem 0 0; padding: 0; border: 0 }
+
+legend {
+  margin-bottom: 0.35rem;
+  padding: 0;
+  color: var(--pewter);
+  font-size: 0.72rem;
+  font-weight: 400;
+  letter-spacing: 0.14em;
+  text-transform: uppercase;
+}
+
+.choice {
+  display: grid;
+  grid-template-columns: auto 1fr auto;
+  align-items: center;
+  gap: 0.6rem;
+  width: auto;
+  margin: 0 -0.5rem;
+  padding: 0.38rem 0.5rem;
+  font-size: 1rem;
+  line-height: 1.2;
+  border-radius: var(--radius);
+  cursor: pointer;
+}
+
+.choice > * { grid-area: auto }
+.choice:hover { background: rgb(255 255 255 / 0.05) }
+.reading .choice { color: var(--tint); font-style: italic }
+.reading input { accent-color: var(--tint); --primary: var(--tint); border-color: var(--tint) }
+
+.count { margin-left: auto; color: var(--pewter); font-size: 0.9rem; font-style: normal; font-variant-numeric: lining-nums tabular-nums }
+.guest { display: grid; line-height: 1.2 }
+
+footer {
+  display: flex;
+  flex-wrap: wrap;
+  align-items: center;
+  justify-content: space-between;
+  gap: 0.5rem;
+  padding: 0.9rem 1.5rem 1.25rem;
+  border-top: 1px solid var(--rule);
+}
+
+footer p { margin: 0; color: var(--pewter) }
+.found b { color: var(--silver); font-size: 1.9rem; font-weight: 400 }
+.nothing { width: 100%; font-style: italic }

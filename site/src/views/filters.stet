@@ -1,0 +1,82 @@
+// The filters. Beside each is the number of farms that would be lit with it on.
+import icons { Icon }
+import widgets/combobox { Combobox }
+import ../rules/census { Wish }
+import ../rules/people
+import ../rules/will { Comma }
+import ../state/search
+
+pub view Filters() {
+  <div class="filters">
+    <fieldset>
+      <legend>"The will reads"</legend>
+      for comma in Comma.all {
+        <div class="reading reading-{comma.name}">
+          <Choice wish={:reading(comma)} label={comma.sentence}/>
+        </div>
+      }
+    </fieldset>
+    <fieldset>
+      <legend>"In the next forty years"</legend>
+      <Choice wish={:pear_survived} label="The pear tree survived"/>
+      <Choice wish={:room_for_the_left_out} label="Someone left out was given a room anyway"/>
+      <Choice wish={:turned_away} label="Someone was turned away"/>
+      <Choice wish={:prospered} label="The great scheme paid"/>
+    </fieldset>
+    <fieldset>
+      <legend>"Rose took in"</legend>
+      <GuestSearch/>
+    </fieldset>
+  </div>
+  <footer>
+    <p class="found" role="status">
+      <b>{search.found.with_commas()}</b>
+      if search.found == 1 { " farm" } else { " farms" }
+    </p>
+    if not search.filter.wishes.is_empty() {
+      <button class="ghost small" on.click={search.clear()}>
+        <Icon name={icons.x}/>"Clear filters"
+      </button>
+    }
+    if search.found == 0 {
+      <p class="nothing">"That never happened, in any copy. Try asking for less."</p>
+    }
+  </footer>
+}
+
+view Choice(wish: Wish, label: Str) {
+  live count = search.count_with(wish)
+
+  <label class="choice">
+    <input
+      type="checkbox"
+      aria-label={label}
+      checked={search.filter.wishes.has(wish)}
+      on.change={search.toggle(wish)}
+    />
+    <span>{label}</span>
+    <span class="count">{@count.with_commas()}</span>
+  </label>
+}
+
+view GuestSearch() {
+  <Combobox
+    aria-label="Whom Rose took in"
+    placeholder="Lee? A foundling? The clerk?"
+    mode={:auto_highlight}
+    no_options="Nobody like that came up the lane."
+    text={search.guest_words}
+    options={people.guests_matching(search.guest_words)}
+    on.input={search.type_guest(value)}
+    on.pick={search.pick_guest(value)}
+  >
+    view row(guest) { <Guest guest={guest}/> }
+  </Combobox>
+}
+
+view Guest(guest: people.Person) {
+  live count = search.count_with(:rose_took_in(guest))
+
+  <span class="guest"><span>{guest.called}</span><small>{guest.about}</small></span>
+  <span class="count">{@count.with_commas()}</span>
+}

@@ -1,0 +1,98 @@
+import test_tabs { BrowserTab, css, role }
+import ../driving { open_still, reading_shown }
+import ../orchard/planting
+import ../rules/commas { Move }
+import ../rules/fate { fate_of }
+import ../rules/story { Scene }
+import ../state/estate
+
+with test_tabs
+
+fn commas_after(moves: [Move]) -> List<Comma> {
+  lineage = planting.plant().lineage
+  var all = commas.as_copied(lineage, estate.clerks_seed)
+  for move in moves { all = commas.moved(lineage, all, move) }
+  all
+}
+
+// Counts the slow way, by going through the scenes of every film.
+fn films_where(all: [Comma], is_wanted: fn([Scene]) -> Bool) -> Text {
+  var count = 0
+  for id, comma in all {
+    if is_wanted(story.scenes(fate_of(id, comma))) { count += 1 }
+  }
+
+  count.with_commas()
+}
+
+fn saves_the_tree(film: [Scene]) -> Bool { film.any(scene => scene is :pear_saved(_)) }
+
+fn houses_a_relative(film: [Scene]) -> Bool {
+  people.family.any(who => film.has(:room_given(who)) or film.has(:rose_takes_in(who)))
+}
+
+fn found(tab: BrowserTab) -> Text { tab.texts(css(".found b"))[0] }
+
+test "each filter's number is the number of films that show it" {
+  set_time_limit(120s)
+  tab = open_still("/")
+  all = commas_after([])
+  expect found(tab) == "100,000"
+  expect tab.texts(css(".choice .count"))
+    == Comma.all.map(comma => all.count(it => it == comma).with_commas()) + [
+      films_where(all, saves_the_tree),
+      films_where(all, houses_a_relative),
+      films_where(all, film => film.has(:turned_away)),
+      films_where(all, film => film.has(:success)),
+    ]
+}
+
+test "filters combine, follow a comma that's moved, and come back with it" {
+  set_time_limit(120s)
+  tab = open_still("/")
+  tab.click("The pear tree survived")
+  promised = tab.texts(css(".choice .count"))[4]
+  tab.click("Someone left out was given a room anyway")
+  expect found(tab) == promised
+  expect promised
+    == films_where(commas_after([]), film => saves_the_tree(film) and houses_a_relative(film))
+  tab.press_in("The comma", "home")
+  moved = commas_after([Move { id: 6, to: :after_mary }])
+  expect found(tab) != promised
+  expect found(tab) == films_where(moved, film => saves_the_tree(film) and houses_a_relative(film))
+  tab.press_in("The comma", "end")
+  expect found(tab) == promised
+}
+
+test "only the farms that pass stay lit" {
+  set_time_limit(120s)
+  tab = open_still("/")
+  tab.click("The pear tree survived")
+  wanted = List.filled_by(7, id => saves_the_tree(story.scenes(fate_of(id, :after_lee))))
+  expect wanted.has(true) and wanted.has(false)
+  expect List.filled_by(7, id => reading_shown(tab, id) != "dark") == wanted
+}
+
+test "a search finds whom Rose takes in, and editing it lets the guest go" {
+  set_time_limit(120s)
+  tab = open_still("/")
+  tab.type("Whom Rose took in", " LEE")
+  expect tab.texts(css(".guest > span")) == ["Lee", "Ann Lee", "Mary Ann Lee"]
+  lees = films_where(commas_after([]), film => film.has(:rose_takes_in(:lee)))
+  expect tab.texts(css("[role=option] .count"))[0] == lees
+  tab.press("enter")
+  expect tab.value("Whom Rose took in") == "Lee" and found(tab) == lees
+  tab.type("Whom Rose took in", "the bishop")
+  expect tab.count(role(:option)) == 0 and found(tab) == "100,000"
+}
+
+test "asking for the impossible says so, and can be cleared" {
+  tab = open_still("/")
+  tab.type("Whom Rose took in", "fiddle")
+  tab.press("enter")
+  tab.click("Mary Ann, Lee and Rose")
+  expect found(tab) == "0" and tab.is_visible(css(".nothing"))
+  tab.click("Clear filters")
+  expect found(tab) == "100,000" and tab.value("Whom Rose took in") == ""
+  expect not tab.is_checked("Mary Ann, Lee and Rose")
+}
