@@ -1,11 +1,13 @@
 // And Rose: a hundred thousand copies of one will, and the farm that each of them leaves.
 import widgets/tooltips
+import ./state/screening
+import ./views/cinema { Program }
 import ./views/desk { Desk }
-import ./views/filters { Filters }
+import ./views/filters { Filters, Found }
 import ./views/stage { Stage }
 
 view Page() {
-  <main class="dark">
+  <main class="dark" on.keydown.escape={screening.leave()}>
     <header>
       <h1>"And " <em>"Rose"</em></h1>
       <p>
@@ -14,7 +16,10 @@ view Page() {
     </header>
     <Stage/>
     <Desk/>
-    <aside><Filters/></aside>
+    <aside>
+      if screening.is_watching { <Program/> } else { <Filters/> }
+      <Found/>
+    </aside>
     <tooltips.Tooltips/>
   </main>
 }

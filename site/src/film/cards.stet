@@ -169,7 +169,7 @@ fn finale(fate: Fate) -> Text {
   place = match ending.pear_tree {
     :standing => "Under the pear tree"
     :stump => "Beside the stump"
-    :sapling => "Beside a pear tree three years old"
+    :sapling => "Beside a very young pear tree"
   }
 
   if ending.guests.is_empty() {

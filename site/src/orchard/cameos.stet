@@ -3,6 +3,7 @@ import browser
 import ../film/farmhouse
 import ../film/ink { Pen }
 import ../film/pear_tree
+import ../film/projector { horizon }
 import ../rules/fate { Fate }
 import ../rules/story { Homestead }
 import ../tints { Tint }
@@ -11,9 +12,6 @@ import ../vector { Vector }
 // A cameo's radius in the orchard's units, and then in a film's.
 pub const radius = 0.42
 pub const film_radius = 300.0
-
-// How far the ground is below the cameo's middle, in a film's units.
-pub const horizon = 170.0
 
 const rim = 4.0
 const largest_stamp = 256

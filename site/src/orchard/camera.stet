@@ -21,6 +21,9 @@ pub fn Camera.close_up(frame: Vector, farm: Vector) -> Camera {
   Camera { middle: farm, scale: min(frame.x / 1.7, frame.y / 0.95), frame }
 }
 
+// It's 1 for a close-up, and nearly 0 for an overview.
+pub fn Camera.closeness(self) -> F64 { @scale / Camera.close_up(@frame, @middle).scale }
+
 pub fn Camera.to_screen(self, point: Vector) -> Vector {
   Vector(
     (point.x - @middle.x) * @scale + @frame.x / 2.0,

@@ -10,6 +10,7 @@ pub var camera = Camera.overview(Vector(900.0, 600.0))
 // Where the camera is flying to, if it is.
 var goal: Camera? = none
 
+pub live destination = (@goal else @camera).reframed(@camera.frame)
 pub live is_overview = @camera.scale < 1.001 * Camera.overview(@camera.frame).scale
 
 pub fn resize(frame: Vector) {
@@ -23,21 +24,13 @@ pub fn steer(gesture: Motion) {
     @camera.steered(Vector(gesture.x, gesture.y), Vector(gesture.dx, gesture.dy), gesture.scale)
 }
 
-// Zooms about a point of the orchard if it's in view, and otherwise about the middle of the frame.
-// Quick presses add up, since each starts from where the last was going.
-pub fn zoom_by(factor: F64, point: Vector) {
-  from = (@goal else @camera).reframed(@camera.frame)
-  pivot = if from.sees(point, 0.0) { from.to_screen(point) } else { from.frame / 2.0 }
-  fly_to(from.steered(pivot, Vector {}, factor), 0.5)
-}
-
-pub action fly_to(destination: Camera, seconds: F64) {
+pub action fly_to(end: Camera, seconds: F64) {
   restart if running
 
   start = copy @camera
-  @goal = destination
+  @goal = end
   await motion.over(seconds, share => {
-    @camera = start.flown(destination, ease(share, 0.0, 1.0)).reframed(@camera.frame)
+    @camera = start.flown(end, ease(share, 0.0, 1.0)).reframed(@camera.frame)
   })
 
   @goal = none

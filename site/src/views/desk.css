@@ -46,6 +46,8 @@ dd span::before {
 .heirs span::before { background: currentColor; box-shadow: 0 0 8px currentColor }
 .left-out { color: var(--pewter) }
 
+.go { margin-top: 0.6rem }
+
 .ancestry { flex-wrap: nowrap; gap: 0 }
 
 .bead {

@@ -1,7 +1,9 @@
 // The copy that's been chosen: its words, its heirs and its line of descent.
+import icons { Icon }
 import ../rules/commas { Move }
 import ../rules/will
 import ../state/estate
+import ../state/screening
 import ./sentence { Sentence }
 
 pub view Desk() {
@@ -31,6 +33,23 @@ pub view Desk() {
         <dt>"Copied via"</dt>
         <dd class="ancestry"><Ancestry/></dd>
       </dl>
+      <button
+        class="go"
+        class.primary={not screening.is_watching}
+        on.click={
+          if screening.is_watching {
+            screening.zoom_by(0.0)
+          } else {
+            screening.watch(estate.chosen)
+          }
+        }
+      >
+        if screening.is_watching {
+          <Icon name={icons.trees}/>"See the whole orchard"
+        } else {
+          <Icon name={icons.film}/>"Watch its forty years"
+        }
+      </button>
     </div>
   </section>
 }
@@ -51,7 +70,7 @@ view Ancestry() {
       aria-label="Copy {estate.number(id)}"
       aria-pressed={id == estate.chosen}
       data-tip="{estate.number(id)}: “{estate.commas[id].sentence}”"
-      on.click={estate.choose(id)}
+      on.click={screening.turn_to(id)}
     ></button>
   }
 }

@@ -47,3 +47,4 @@ footer {
 footer p { margin: 0; color: var(--pewter) }
 .found b { color: var(--silver); font-size: 1.9rem; font-weight: 400 }
 .nothing { width: 100%; font-style: italic }
+.next { width: 100% }

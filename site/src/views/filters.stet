@@ -4,6 +4,8 @@ import widgets/combobox { Combobox }
 import ../rules/census { Wish }
 import ../rules/people
 import ../rules/will { Comma }
+import ../state/estate
+import ../state/screening
 import ../state/search
 
 pub view Filters() {
@@ -28,6 +30,13 @@ pub view Filters() {
       <GuestSearch/>
     </fieldset>
   </div>
+}
+
+pub view Found() {
+  fn watch_next() {
+    screening.watch(search.filter.next_after(estate.chosen, estate.fates) else return)
+  }
+
   <footer>
     <p class="found" role="status">
       <b>{search.found.with_commas()}</b>
@@ -41,6 +50,9 @@ pub view Filters() {
     if search.found == 0 {
       <p class="nothing">"That never happened, in any copy. Try asking for less."</p>
     }
+    <button class="next" disabled={search.found == 0} on.click={watch_next()}>
+      if screening.is_watching { "Watch another" } else { "Watch one" }
+    </button>
   </footer>
 }
 

@@ -16,6 +16,7 @@ canvas {
 }
 
 canvas:active { cursor: grabbing }
+canvas.watching { cursor: pointer }
 
 .news {
   position: absolute;
@@ -31,3 +32,18 @@ canvas:active { cursor: grabbing }
 }
 
 .put-back { position: absolute; top: 0.75rem; right: 0.75rem }
+
+.hint {
+  position: absolute;
+  bottom: 0.7rem;
+  left: 0.9rem;
+  margin: 0;
+  padding: 0.2rem 0.5rem;
+  color: var(--pewter);
+  font-size: 0.92rem;
+  font-style: italic;
+  line-height: 1.3;
+  background: rgb(10 14 27 / 0.8);
+  border-radius: var(--radius);
+  pointer-events: none;
+}

@@ -3,10 +3,16 @@ import browser
 import icons { Icon }
 import extra/gestures
 import extra/zoomable/buttons
+import ../film/ink { Pen }
+import ../film/projector
+import ../orchard/cameos
 import ../state/estate
+import ../state/motion
+import ../state/screening
 import ../state/search
 import ../state/viewpoint
 import ../vector { Vector }
+import ./cinema
 import ./orchard_picture
 
 // How many pixels from a farm a press may land.
@@ -28,7 +34,8 @@ task repaint {
     estate.commas,
     estate.chosen,
     estate.ripple_progress,
-    search.filter
+    search.filter,
+    screening.frame
 
   element = @canvas else return
   pen = element.get_context("2d") else return
@@ -41,53 +48,92 @@ task repaint {
   }
 
   pen.set_transform(sharpness, 0, 0, sharpness, 0, 0)
-  orchard_picture.paint(pen)
+  if screening.iris < 1.0 { orchard_picture.paint(pen) }
+  if screening.iris > 0.0 { paint_film(pen) }
+}
+
+// The film begins exactly over its farm's cameo, and opens until it reaches the frame's corners.
+fn paint_film(pen: Pen) {
+  camera = viewpoint.camera
+  closed = cameos.radius * camera.scale
+  screen = projector.Screen {
+    middle: camera.to_screen(estate.orchard.plots[estate.chosen].at),
+    scale: closed / cameos.film_radius,
+    iris: closed + screening.iris * (camera.frame.length() / 2.0 + 1.0 - closed),
+    flickers: not motion.is_reduced(),
+  }
+
+  pen.global_alpha = min(1.0, 6.0 * screening.iris)
+  projector.project(pen, screen, screening.fate, screening.frame)
+  pen.global_alpha = 1
 }
 
 fn tap(event: PointerEvent) {
+  if screening.is_watching {
+    // The second half of a double click comes during the flight, and mustn't pause the film.
+    if screening.iris == 1.0 { screening.play_or_pause() }
+    return
+  }
+
   camera = viewpoint.camera
   point = camera.point_under(Vector(event.x, event.y))
   id = estate.orchard.pick(point, max(0.5, finger_reach / camera.scale), search.passing) else return
-  estate.choose(id)
+  if id == estate.chosen { screening.watch(id) } else { estate.choose(id) }
 }
 
 // The keyboard has no pointer, so Enter chooses the farm that's nearest to the middle of the frame.
 fn press(event: KeyEvent) {
   camera = viewpoint.camera
   if event.key == "Enter" {
-    return estate.choose(estate.orchard.nearest_to(camera.middle))
+    return screening.turn_to(estate.orchard.nearest_to(camera.middle))
   }
 
   gesture = gestures.key(event, camera.frame.x, camera.frame.y) else return
   event.prevent_default()
-  viewpoint.steer(gesture)
+  screening.steer(gesture)
 }
 
-// The buttons ask to double or halve. A farm is five hundred times nearer than the orchard, so
-// each press goes twice as far as that.
-fn zoom(factor: F64) {
-  viewpoint.zoom_by(factor * factor, estate.orchard.plots[estate.chosen].at)
+// A farm is some six hundred times nearer than the orchard, so the wheel and the buttons go twice
+// as far as they usually would.
+fn doubled(zoom: F64) -> F64 { zoom * zoom }
+
+fn turn_wheel(event: PointerEvent) {
+  gesture = gestures.wheel(event, always_zooms: true)
+  screening.steer(gestures.Motion { ..gesture, scale: doubled(gesture.scale) })
 }
 
 pub view Stage() {
   <section class="stage" aria-label="The orchard">
     <canvas
+      class.watching={screening.is_watching}
       role="img"
-      aria-label="A hundred thousand farms, hanging in the trees of a silver orchard"
+      aria-label={
+        if screening.is_watching {
+          "A silhouette film of one farm"
+        } else {
+          "A hundred thousand farms, hanging in the trees of a silver orchard"
+        }
+      }
       tabindex="0"
       on.keydown={press(event)}
       on.mount={attach(element)}
       on.pointerdown={if event.button == 0 { @pointers.press(event) }}
-      on.pointermove={if @pointers.move(event) is some(motion) { viewpoint.steer(motion) }}
+      on.pointermove={if @pointers.move(event) is some(gesture) { screening.steer(gesture) }}
       on.pointerup={if @pointers.lift(event) { tap(event) }}
       on.pointercancel={@pointers.cancel(event)}
-      on.wheel.prevent={viewpoint.steer(gestures.wheel(event, always_zooms: true))}
+      on.wheel.prevent={turn_wheel(event)}
     ></canvas>
-    <buttons.Buttons
-      can_zoom_in={true}
-      can_zoom_out={not viewpoint.is_overview}
-      on.zoom={zoom(value)}
-    />
+    if screening.is_watching {
+      <cinema.TitleCard/>
+      <cinema.Controls/>
+    } else {
+      <p class="hint">"Pick any speck to read its copy." <br/> "Zoom in to find the farm."</p>
+      <buttons.Buttons
+        can_zoom_in={true}
+        can_zoom_out={not viewpoint.is_overview}
+        on.zoom={screening.zoom_by(doubled(value))}
+      />
+    }
     <p class="news" role="status">{estate.news}</p>
     if not estate.moves.is_empty() {
       <button class="small put-back" on.click={estate.put_all_back()}>

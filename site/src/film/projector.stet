@@ -1,0 +1,74 @@
+// Throws one frame of a film on the canvas.
+import browser
+import math { tau }
+import ../rules/fate { Fate }
+import ../rules/luck
+import ../rules/story
+import ../tints
+import ../vector { Vector }
+import ./farmhouse
+import ./ink { Pen }
+import ./landscape
+import ./pear_tree
+import ./reel { Instant }
+
+// How far the ground is below the middle of the picture.
+pub const horizon = 170.0
+
+// Where the picture falls, in pixels. `scale` is the size of one of the film's units, and `iris` is
+// the radius of the circle that shows.
+pub data Screen { middle: Vector, scale: F64, iris: F64, flickers: Bool }
+
+pub fn project(pen: Pen, screen: Screen, fate: Fate, frame: Int) {
+  instant = reel.instant(frame, story.scenes(fate).size)
+  radius = screen.iris / screen.scale
+  ink.place(pen, screen.middle, () => {
+    pen.begin_path()
+    pen.arc(0, 0, radius, 0, tau)
+    pen.clip()
+
+    // Old film doesn't sit still in the gate.
+    weave = if screen.flickers { 0.7 * luck.wobble(frame, 0) } else { 0.0 }
+    ink.place(pen, Vector(0.0, horizon + weave), () => draw_scene(pen, fate, instant, frame))
+    shade(pen, 0.93 * instant.card)
+    if screen.flickers { draw_wear(pen, frame) }
+    draw_vignette(pen, radius)
+  }, size: screen.scale)
+}
+
+fn draw_scene(pen: Pen, fate: Fate, instant: Instant, frame: Int) {
+  scenes = story.scenes(fate)
+  tint = tints.of_reading(fate.comma)
+  homestead = story.homestead_after(fate, scenes[..instant.scene + 1])
+  landscape.draw_distance(pen, tint, 1.0, F64(frame) / F64(reel.frames_a_second))
+  landscape.draw_ground(pen)
+  pear_tree.draw(pen, homestead.pear_tree)
+  farmhouse.draw(pen, homestead, tint)
+}
+
+fn shade(pen: Pen, darkness: F64) {
+  pen.fill_style = "rgb(7 8 13 / {darkness})"
+  pen.fill_rect(-2000, -2000, 4000, 4000)
+}
+
+// Flicker, dust and a wandering scratch. The flicker is kept faint, to be safe to look at.
+fn draw_wear(pen: Pen, frame: Int) {
+  shade(pen, 0.045 * luck.fraction(frame, 1))
+  for n in 0..60 {
+    mote = frame * 60 + n
+    pen.fill_style = if n % 2 == 0 { "rgb(0 0 0 / 0.3)" } else { "rgb(255 255 255 / 0.16)" }
+    at = Vector(700.0 * luck.wobble(mote, 2), 420.0 * luck.wobble(mote, 3))
+    ink.disk(pen, at, 0.5 + 2.0 * luck.fraction(mote, 4).pow(8.0))
+  }
+
+  pen.fill_style = "rgb(128 128 128 / {0.25 * luck.fraction(frame, 5)})"
+  pen.fill_rect(900.0 * luck.wobble(frame / 14, 6) + 3.0 * luck.wobble(frame, 7), -2000, 1, 4000)
+}
+
+fn draw_vignette(pen: Pen, radius: F64) {
+  edge = pen.create_radial_gradient(0, 0, 0.55 * radius, 0, 0, radius)
+  edge.add_color_stop(0, "rgb(7 8 13 / 0)")
+  edge.add_color_stop(1, "rgb(7 8 13 / 0.85)")
+  pen.fill_style = edge
+  ink.disk(pen, Vector {}, radius)
+}

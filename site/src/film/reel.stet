@@ -1,0 +1,40 @@
+// A film's timing. It opens on the farm, and then each scene has a card followed by its action.
+import ../easing { ramp }
+
+pub const frames_a_second = 18
+
+const opening_frames = 40
+const card_frames = 90
+const action_frames = 90
+const scene_frames = card_frames + action_frames
+const fade_frames = 5.0
+
+// `scene` is a position in the story. `action` is how far that scene's action has got, and `card`
+// is how fully its card covers it. Both run from 0 to 1.
+pub data Instant { scene: Int, action: F64, card: F64 }
+
+pub fn last_frame(scene_count: Int) -> Int { opening_frames + scene_count * scene_frames }
+
+pub fn card_frame(scene: Int) -> Int { opening_frames + scene * scene_frames }
+
+pub fn instant(frame: Int, scene_count: Int) -> Instant {
+  require scene_count > 0
+  claim 0 <= result.scene < scene_count
+
+  scene = ((frame - opening_frames) / scene_frames).clamp(0, scene_count - 1)
+  since = F64(frame - card_frame(scene))
+  (card_end, scene_end) = (F64(card_frames), F64(scene_frames))
+  Instant {
+    scene,
+    action: ramp(since, card_end, scene_end),
+    // A card is cut to, which hides the change of scene, and is then faded out.
+    card: if since < 0.0 { 0.0 } else { 1.0 - ramp(since, card_end - fade_frames, card_end) },
+  }
+}
+
+test "a film opens on the farm, shows each card before its action, and holds its last frame" {
+  expect instant(0, 3) == Instant { scene: 0, action: 0.0, card: 0.0 }
+  expect instant(card_frame(1), 3) == Instant { scene: 1, action: 0.0, card: 1.0 }
+  expect instant(40 + 180 + 135, 3) == Instant { scene: 1, action: 0.5, card: 0.0 }
+  expect instant(last_frame(3), 3) == Instant { scene: 2, action: 1.0, card: 0.0 }
+}

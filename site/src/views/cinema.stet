@@ -1,0 +1,73 @@
+// What's laid over and beside a film: its title cards, its controls and its program.
+import icons { Icon }
+import ../film/cards
+import ../film/reel
+import ../rules/story
+import ../state/estate
+import ../state/screening
+
+live scene = screening.scenes[screening.instant.scene]
+live year = story.year(screening.fate, @scene)
+live has_ended = screening.frame == screening.last_frame
+
+pub view TitleCard() {
+  <div class="titles reading-{estate.comma.name}" aria-live="polite">
+    if screening.iris == 1.0 and screening.instant.card > 0.0 {
+      <div class="title-card" style.opacity={screening.instant.card}>
+        <time>{@year}</time>
+        <p>{cards.words(screening.fate, @scene)}</p>
+      </div>
+    } else if @has_ended {
+      <p class="the-end">"The End"</p>
+    }
+  </div>
+}
+
+pub view Controls() {
+  <div class="controls">
+    <button class="ghost small" aria-label="Back to the orchard" on.click={screening.leave()}>
+      <Icon name={icons.arrow_left}/>"Orchard"
+    </button>
+    <button
+      class="ghost icon"
+      aria-label={
+        if screening.is_playing { "Pause" } else if @has_ended { "Play again" } else { "Play" }
+      }
+      on.click={screening.play_or_pause()}
+    >
+      if screening.is_playing { <Icon name={icons.pause}/> } else { <Icon name={icons.play}/> }
+    </button>
+    <input
+      type="range"
+      aria-label="The forty years"
+      aria-valuetext="{@year}"
+      min="0"
+      max={screening.last_frame}
+      step="10"
+      value={screening.frame}
+      on.input={screening.seek(value)}
+    />
+    <span class="year">{@year}</span>
+  </div>
+}
+
+// Every card of the film, to read at once or to jump to.
+pub view Program() {
+  <section class="program reading-{estate.comma.name}">
+    <h2>"Forty years at farm {estate.number(estate.chosen)}"</h2>
+    <ol>
+      for index, each_scene in screening.scenes key index {
+        <li>
+          <button
+            class="plain"
+            aria-current={index == screening.instant.scene}
+            on.click={screening.seek(reel.card_frame(index))}
+          >
+            <time>{story.year(screening.fate, each_scene)}</time>
+            <span>{cards.words(screening.fate, each_scene)}</span>
+          </button>
+        </li>
+      }
+    </ol>
+  </section>
+}

@@ -1,0 +1,97 @@
+import test_tabs { BrowserTab, css, wait }
+import ../driving { canvas, click_farm, open_still }
+
+with test_tabs
+
+fn open_film() -> BrowserTab {
+  tab = open_still("/")
+  tab.set_frame_rate(4)
+  tab.click("Watch its forty years")
+  tab
+}
+
+fn program(tab: BrowserTab) -> List<Text> { tab.texts(css(".program li span")) }
+
+test "a film plays its cards in turn, and waits while it's paused" {
+  tab = open_film()
+  wait(4s)
+  expect tab.texts(css(".title-card p"))
+    == ["The will is read under the pear tree. The farm goes to Mary Ann Lee and Rose."]
+  wait(5s)
+  expect not tab.is_visible(css(".title-card"))
+  wait(5s)
+  tab.click("Pause")
+  wait(20s)
+  expect tab.texts(css(".title-card p")) == [program(tab)[1]]
+}
+
+test "a film stops at its end, and can be played again" {
+  tab = open_film()
+  tab.click(css(".program li:last-child button"))
+  expect tab.texts(css(".title-card time")) == ["1928"]
+  wait(11s)
+  expect tab.is_visible("The End")
+  tab.click("Play again")
+  expect tab.texts(css(".year")) == ["1888"] and tab.is_visible("Pause")
+}
+
+test "moving the comma during a film changes its lives, and moving it back restores them" {
+  tab = open_film()
+  tab.click("Pause")
+  tab.press_in("The forty years", "end")
+  before = program(tab)
+  tab.press_in("The comma", "left")
+  expect program(tab)[0].ends_with("Mary Ann and Lee and Rose.")
+  tab.press_in("The comma", "left")
+  expect program(tab)[0].ends_with("Mary and Ann Lee and Rose.")
+  tab.press_in("The comma", "end")
+  expect program(tab) == before and tab.is_visible("The End")
+}
+
+test "each farm that a filter offers shows what was asked for" {
+  tab = open_still("/")
+  tab.click("The pear tree survived")
+  tab.type("Whom Rose took in", "clerk")
+  tab.press("enter")
+  tab.click("Watch one")
+  var seen = Set<Text>()
+  for _ in 0..4 {
+    seen.add(tab.texts(css(".paper h2"))[0])
+    expect program(tab).any(card => card.starts_with("Rose takes in the old clerk."))
+    expect program(tab).any(card => card.ends_with("The pear tree stands."))
+    tab.click("Watch another")
+  }
+
+  expect seen.size == 4
+  tab.click("Back to the orchard")
+  expect tab.value("Whom Rose took in") == "the old clerk"
+}
+
+test "the wheel zooms into a film, and out of it again" {
+  tab = open_still("/")
+  for _ in 0..16 { tab.scroll_by(canvas(), 0.0, -300.0) }
+  expect tab.is_visible("Pause")
+  tab.scroll_by(canvas(), 0.0, 300.0)
+  expect not tab.is_visible("Pause") and tab.is_visible("The pear tree survived")
+}
+
+test "a second click on a farm starts its film, and Escape leaves it" {
+  tab = open_still("/")
+  click_farm(tab, 20)
+  expect not tab.is_visible("Pause")
+  click_farm(tab, 20)
+  expect tab.texts(css(".program h2")) == ["Forty years at farm No. 21"]
+  tab.press("escape")
+  expect not tab.is_visible("Pause")
+}
+
+test "a flight to a film can be called off halfway" {
+  tab = open_still("/")
+  tab.set_reduced_motion(false)
+  tab.set_frame_rate(4)
+  tab.click("Watch its forty years")
+  wait(1500ms)
+  tab.press("escape")
+  wait(8s)
+  expect not tab.is_visible(css(".title-card")) and tab.is_enabled("Zoom out")
+}
