@@ -5,8 +5,6 @@ import ../tints { Tint }
 import ../vector { Vector }
 import ./ink { Pen }
 
-pub const gate = -400.0
-
 const far_hills = "M-2000 9V-90Q-1200-190-760-95Q-560-175-330-112T60-105Q330-190 560-110T2000-90V9Z"
 const near_hills = "M-2000 9V-30Q-900-90-560-52T-60-40Q260-20 480-62T2000-30V9Z"
 const church = "M-566-128v-26h4l7-36l7 36h4v8h26l8 9v12Z"
@@ -50,4 +48,12 @@ pub fn draw_ground(pen: Pen) {
   ink.dip(pen, ink.black)
   ink.fill(pen, grass)
   ink.stroke(pen, fence, 3.5)
+}
+
+pub fn draw_grave(pen: Pen, x: F64) {
+  ink.place(
+    pen,
+    Vector(x, 0.0),
+    () => ink.fill(pen, "M-26 2q8-14 22-14v-30h-12v-8h12v-13h8v13h12v8h-12v30q14 0 22 14Z"),
+  )
 }

@@ -10,7 +10,9 @@ import ./farmhouse
 import ./ink { Pen }
 import ./landscape
 import ./pear_tree
+import ./puppets
 import ./reel { Instant }
+import ./staging
 
 // How far the ground is below the middle of the picture.
 pub const horizon = 170.0
@@ -38,12 +40,29 @@ pub fn project(pen: Pen, screen: Screen, fate: Fate, frame: Int) {
 
 fn draw_scene(pen: Pen, fate: Fate, instant: Instant, frame: Int) {
   scenes = story.scenes(fate)
+  (scene, time) = (scenes[instant.scene], instant.action)
+  played = if time < staging.turning_point { instant.scene } else { instant.scene + 1 }
+  homestead = story.homestead_after(fate, scenes[..played])
+  shot = staging.shot(fate, scene, time)
   tint = tints.of_reading(fate.comma)
-  homestead = story.homestead_after(fate, scenes[..instant.scene + 1])
-  landscape.draw_distance(pen, tint, 1.0, F64(frame) / F64(reel.frames_a_second))
+  seconds = F64(frame) / F64(reel.frames_a_second)
+
+  aim(pen, shot.framing, time)
+  landscape.draw_distance(pen, tint, shot.daylight, seconds)
+  for actor in shot.cast { puppets.draw(pen, actor, story.year(fate, scene)) }
+
   landscape.draw_ground(pen)
-  pear_tree.draw(pen, homestead.pear_tree)
+  if homestead.has_grave or scene == :funeral { landscape.draw_grave(pen, staging.grave) }
+  pear_tree.draw(pen, homestead.pear_tree, lean: shot.tree_lean + 0.008 * seconds.sin())
   farmhouse.draw(pen, homestead, tint)
+}
+
+// The camera creeps in during each scene, and the closer it is, the less ground it shows.
+fn aim(pen: Pen, framing: staging.Framing, time: F64) {
+  zoom = framing.zoom + 0.05 * time
+  pen.translate(0, min(70.0, 170.0 * (zoom - 1.0)))
+  pen.scale(zoom, zoom)
+  pen.translate(-framing.x, 0)
 }
 
 fn shade(pen: Pen, darkness: F64) {

@@ -1,18 +1,19 @@
 // Everyone who has a part in the films. The first six are the family, and the rest come up the
 // lane.
-pub table Person | called: Str     | is_family: Bool | about: Str {
-  mary           | "Mary"          | true            | "his sister, who keeps the keys"
-  mary_ann       | "Mary Ann"      | true            | "his son’s widow, who sings"
-  ann_lee        | "Ann Lee"       | true            | "his niece, who mends things"
-  lee            | "Lee"           | true            | "his nephew, who owns a fiddle"
-  mary_ann_lee   | "Mary Ann Lee"  | true            | "his cousin from town, in the hat"
-  rose           | "Rose"          | true            | "his granddaughter, aged six"
-  clerk          | "the old clerk" | false           | "who copied out the will"
-  soldier        | "a soldier"     | false           | "who has forgotten his way home"
-  foundling      | "a foundling"   | false           | "with a label on her coat"
-  lacemaker      | "a lacemaker"   | false           | "from a town that is gone"
-  suitor         | "a suitor"      | false           | "in a borrowed collar"
-  postman        | "the postman"   | false           | "who reads the postcards"
+pub table Person | called: Str       | is_family: Bool | about: Str {
+  mary           | "Mary"            | true            | "his sister, who keeps the keys"
+  mary_ann       | "Mary Ann"        | true            | "his son’s widow, who sings"
+  ann_lee        | "Ann Lee"         | true            | "his niece, who mends things"
+  lee            | "Lee"             | true            | "his nephew, who owns a fiddle"
+  mary_ann_lee   | "Mary Ann Lee"    | true            | "his cousin from town, in the hat"
+  rose           | "Rose"            | true            | "his granddaughter, aged six"
+  clerk          | "the old clerk"   | false           | "who copied out the will"
+  soldier        | "a soldier"       | false           | "who has forgotten his way home"
+  foundling      | "a foundling"     | false           | "with a label on her coat"
+  lacemaker      | "a lacemaker"     | false           | "from a town that is gone"
+  suitor         | "a suitor"        | false           | "in a borrowed collar"
+  dealer         | "a timber dealer" | false           | "who buys pearwood"
+  postman        | "the postman"     | false           | "who reads the postcards"
 }
 
 pub const family: List<Person> = [:mary, :mary_ann, :ann_lee, :lee, :mary_ann_lee, :rose]
