@@ -1,10 +1,13 @@
 // And Rose: a hundred thousand copies of one will, and the farm that each of them leaves.
 import widgets/tooltips
+import ./state/address
 import ./state/screening
 import ./views/cinema { Program }
 import ./views/desk { Desk }
 import ./views/filters { Filters, Found }
 import ./views/stage { Stage }
+
+task open_address { address.follow() }
 
 view Page() {
   <main class="dark" on.keydown.escape={screening.leave()}>
