@@ -13,6 +13,8 @@ import ./pear_tree
 import ./puppets
 import ./reel { Instant }
 import ./staging
+import ./ventures
+import ./weather
 
 // How far the ground is below the middle of the picture.
 pub const horizon = 170.0
@@ -49,9 +51,14 @@ fn draw_scene(pen: Pen, fate: Fate, instant: Instant, frame: Int) {
 
   aim(pen, shot.framing, time)
   landscape.draw_distance(pen, tint, shot.daylight, seconds)
+  weather.draw(pen, weather.during(scene, fate.peril), shot.weather_strength, seconds)
   for actor in shot.cast { puppets.draw(pen, actor, story.year(fate, scene)) }
 
   landscape.draw_ground(pen)
+  if staging.venture_absence(scene, homestead, time) is some(absence) {
+    ventures.draw(pen, fate.venture, absence, scene == :failure, seconds)
+  }
+
   if homestead.has_grave or scene == :funeral { landscape.draw_grave(pen, staging.grave) }
   pear_tree.draw(pen, homestead.pear_tree, lean: shot.tree_lean + 0.008 * seconds.sin())
   farmhouse.draw(pen, homestead, tint)

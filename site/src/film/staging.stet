@@ -2,7 +2,7 @@
 import ../easing { ease, ramp }
 import ../rules/fate { Fate, Peril }
 import ../rules/people { Person }
-import ../rules/story { Scene }
+import ../rules/story { Homestead, Scene }
 import ../rules/will
 import ./actors { Actor, Prop, standing, walking }
 
@@ -23,7 +23,13 @@ pub table Framing | x: F64 | zoom: F64 {
   paddock         | 400.0  | 1.6
 }
 
-pub data Shot { framing: Framing, cast: List<Actor>, daylight: F64 = 1.0, tree_lean: F64 = 0.0 }
+pub data Shot {
+  framing: Framing,
+  cast: List<Actor>,
+  daylight: F64 = 1.0,
+  tree_lean: F64 = 0.0,
+  weather_strength: F64 = 1.0,
+}
 
 pub fn shot(fate: Fate, scene: Scene, time: F64) -> Shot {
   match scene {
@@ -57,6 +63,16 @@ pub fn shot(fate: Fate, scene: Scene, time: F64) -> Shot {
       at_night([going_away(fate.wanderer, time), with_lantern(:rose, ramp(time, 0.7, 0.9))])
     :replanting => replanting(time)
     :finale => finale(fate, time)
+  }
+}
+
+// How far the great scheme is from being in the paddock, from 0 to 1, or none if there's no trace
+// of it.
+pub fn venture_absence(scene: Scene, homestead: Homestead, time: F64) -> F64? {
+  match scene {
+    :venture => 1.0 - ease(time, 0.0, 0.6)
+    :failure => ease(time, 0.2, 1.0)
+    else => if homestead.has_venture { 0.0 } else { none }
   }
 }
 
@@ -182,6 +198,7 @@ fn rescue(danger: Peril, rescuer: Person, time: F64) -> Shot {
     ..struggle,
     daylight: struggle.daylight + relief * (1.0 - struggle.daylight),
     tree_lean: struggle.tree_lean * (1.0 - relief),
+    weather_strength: 1.0 - relief,
   }
 }
 

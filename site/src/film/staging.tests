@@ -35,3 +35,11 @@ test "a guest is indoors by the time that their lamp is lit" {
   expect welcome(:rose, :lee, turning_point).cast
     .any(actor => actor.who == :lee and actor.x == indoors)
 }
+
+test "a scheme arrives, stays while it lasts, and leaves when it fails" {
+  (bare, stocked) = (Homestead { heirs: [] }, Homestead { heirs: [], has_venture: true })
+  expect venture_absence(:parting, bare, 0.5) is none
+  expect venture_absence(:venture, bare, 0.0) == 1.0 and venture_absence(:war, stocked, 0.5) == 0.0
+  expect venture_absence(:failure, stocked, 0.0) == 0.0
+    and venture_absence(:failure, bare, 1.0) == 1.0
+}

@@ -2,7 +2,9 @@
 import ./commas { Move }
 import ./will { Comma }
 
-pub fn write_moves(moves: [Move]) -> Text { moves.map(move => "{move.id + 1}.{move.to.follows}").join("_") }
+pub fn write_moves(moves: [Move]) -> Text {
+  moves.map(move => "{move.id + 1}.{move.to.follows}").join("_")
+}
 
 // Returns none unless the text is the number of one of `count` copies.
 pub fn read_id(text: Str, count: Int) -> Int? {
@@ -21,7 +23,10 @@ pub fn read_moves(text: Str, count: Int) -> List<Move> {
 
 fn read_move(text: Str, count: Int) -> Move? {
   (number, word) = text.cut('.')
-  Move { id: try read_id(number, count), to: try Comma.all.first_where(comma => comma.follows == word) }
+  Move {
+    id: try read_id(number, count),
+    to: try Comma.all.first_where(comma => comma.follows == word),
+  }
 }
 
 test "moves read back as they were written" (steps: List<(u8, Comma)>) {
