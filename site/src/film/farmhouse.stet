@@ -23,6 +23,9 @@ pub table window_of(person: Person) -> Vector {
   else          => Vector(239.0, -48.0)
 }
 
+// Whether someone who stands here is indoors.
+pub fn hides(x: F64) -> Bool { 12.0 < x < 266.0 }
+
 // An heir's lamp has the color of the reading. Rose's has her own, and so does each guest's.
 pub fn draw(pen: Pen, homestead: Homestead, reading: Tint) {
   ink.dip(pen, ink.black)

@@ -32,7 +32,7 @@ pub fn draw_distance(pen: Pen, tint: Tint, daylight: F64, seconds: F64) {
   pen.fill_style = sky
   pen.fill_rect(-2000, -2000, 4000, 2010)
 
-  pen.fill_style = tint.css(light: 1.2 * daylight, alpha: 0.3)
+  pen.fill_style = "rgb(255 255 255 / {0.16 * daylight * daylight})"
   for n in 0..6 {
     drift = (F64(n) * 330.0 + seconds * 4.0) % 2000.0 - 1100.0
     at = Vector(drift, -330.0 + 90.0 * luck.wobble(n, 4))

@@ -1,4 +1,5 @@
 // The pear tree, and what may be left of it.
+import browser
 import math { tau }
 import ../rules/luck
 import ../rules/story { PearTree }
@@ -8,7 +9,7 @@ import ./ink { Pen }
 pub const foot = Vector(-135.0, 0.0)
 
 const stump = "M-26 4Q-12-4-11-24l6 3l4-7l5 6l7-3Q12-4 26 4Z"
-const trunk = "M-11-18Q-4-80-11-135L0-150L10-135Q5-80 11-18Z"
+const trunk = "M-11-18Q-4-90-11-157L0-172L10-157Q5-90 11-18Z"
 const boughs = "M-5-125Q-20-165-72-182M5-125Q25-170 70-192M0-135Q-8-220 2-305M-2-175Q-35-205-52-262M-2-190Q35-215 48-268"
 const sapling = "M44 2Q41-40 45-78M43-36q-12-6-17-20M43-50q12-4 17-18"
 const crown: Text = leaves(Vector(0.0, -238.0), Vector(104.0, 96.0), 330)
@@ -56,6 +57,9 @@ pub fn draw(pen: Pen, tree: PearTree, lean: F64 = 0.0) {
 
 fn draw_standing(pen: Pen) {
   ink.fill(pen, trunk)
+
+  // The pears hang just clear of the tallest hat.
+  pen.translate(0, -22)
   ink.stroke(pen, boughs, 6.0)
   ink.fill(pen, crown)
   for stalk in pears { ink.place(pen, stalk, () => ink.fill(pen, pear)) }

@@ -62,6 +62,7 @@ fn draw_scene(pen: Pen, fate: Fate, instant: Instant, frame: Int) {
   if homestead.has_grave or scene == :funeral { landscape.draw_grave(pen, staging.grave) }
   pear_tree.draw(pen, homestead.pear_tree, lean: shot.tree_lean + 0.008 * seconds.sin())
   farmhouse.draw(pen, homestead, tint)
+  puppets.draw_names(pen, shot.cast, tint)
 }
 
 // The camera creeps in during each scene, and the closer it is, the less ground it shows.
@@ -92,9 +93,11 @@ fn draw_wear(pen: Pen, frame: Int) {
 }
 
 fn draw_vignette(pen: Pen, radius: F64) {
-  edge = pen.create_radial_gradient(0, 0, 0.55 * radius, 0, 0, radius)
-  edge.add_color_stop(0, "rgb(7 8 13 / 0)")
-  edge.add_color_stop(1, "rgb(7 8 13 / 0.85)")
+  edge = pen.create_radial_gradient(0, 0, 0.5 * radius, 0, 0, radius)
+  for stop in [0.0, 0.25, 0.5, 0.75, 1.0] {
+    edge.add_color_stop(stop, "rgb(7 8 13 / {0.9 * stop * stop})")
+  }
+
   pen.fill_style = edge
   ink.disk(pen, Vector {}, radius)
 }

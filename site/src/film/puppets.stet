@@ -1,4 +1,5 @@
 // The cut-paper people. Each is drawn facing right, with their feet at the origin.
+import browser
 import ../easing { ramp }
 import ../rules/people { Person }
 import ../tints { Tint }
@@ -14,14 +15,16 @@ const bloomers = "M-3-80h6q9 8 5 14l-4 7Q20-34 8-24H-10Q-22-36-5-59l-3-16Z"
 const pinafore = "M-3-80h6q7 8 4 14l-2 6Q15-42 20-22Q0-16-22-22Q-17-46-5-60l-3-15Z"
 const tailcoat = "M-4-81h8l6 8l-1 30h-8l-17 14l7-26v-20Z"
 const greatcoat = "M-4-81h8l6 8l3 48h-28l6-30v-20Z"
-const ribbon = "M-4-99l-13-10q-5 8-1 14Zl5-15q8 3 9 10ZM-5-63h11v5h-11l-11 8l-2-15Z"
+const sash = "M-5-63h11v5h-11l-11 8l-2-15Z"
+const hair_ribbon = "M-4-99l-13-10q-5 8-1 14Zl5-15q8 3 9 10Z"
+const hair_flower = "M-12-99a3 3 0 0 1 4-4a3 3 0 0 1 5 4a3 3 0 0 1-4 4a3 3 0 0 1-5-4Z"
 const lamplight = Tint { red: 255.0, green: 240.0, blue: 190.0 }
 
 table clothes(who: Person) -> Str {
   :mary or :mary_ann or :lacemaker     => gown
   :mary_ann_lee                        => bustle
   :ann_lee                             => bloomers
-  :rose or :foundling                  => pinafore
+  :rose or :foundling                  => gown
   :lee or :clerk or :suitor or :dealer => tailcoat
   :soldier or :postman                 => greatcoat
 }
@@ -65,20 +68,21 @@ table born(who: Person) -> F64 {
 }
 
 pub fn draw(pen: Pen, actor: Actor, year: Int) {
-  size = 0.68 + 0.5 * ramp(F64(year) - born(actor.who), 5.0, 19.0)
+  growth = ramp(F64(year) - born(actor.who), 5.0, 19.0)
   ink.place(
     pen,
     Vector(actor.x, -actor.lift),
-    () => draw_figure(pen, actor),
-    size: size,
+    () => draw_figure(pen, actor, growth < 1.0),
+    size: 0.68 + 0.5 * growth,
     turn: actor.lean,
     facing: actor.facing,
   )
 }
 
-fn draw_figure(pen: Pen, actor: Actor) {
+fn draw_figure(pen: Pen, actor: Actor, is_child: Bool) {
   elbow = Vector(0.0, -74.0) + limb(actor.arm - 0.2)
   hand = elbow + limb(actor.arm + 0.25)
+  far_hand = -6.0 * actor.stride - 6.0
   if actor.prop == :lantern {
     farmhouse.glow(pen, hand + Vector(0.0, 15.0), 60.0, lamplight)
   }
@@ -88,20 +92,30 @@ fn draw_figure(pen: Pen, actor: Actor) {
     ink.stroke(pen, "M0-48L{2.0 + 0.7 * foot}-24L{foot}-2h6", 5.0)
   }
 
-  for part in [head, clothes(actor.who), hat(actor.who)] { ink.fill(pen, part) }
-
-  ink.stroke(
-    pen,
-    "M{-6.0 * actor.stride - 6.0}-50L-13-62L-2-75L{elbow.x} {elbow.y}L{hand.x} {hand.y}",
-    4.0,
-  )
+  ink.fill(pen, head)
+  ink.fill(pen, hat(actor.who))
+  ink.fill(pen, if is_child { pinafore } else { clothes(actor.who) })
+  ink.stroke(pen, "M{far_hand}-50L-13-62L-2-75L{elbow.x} {elbow.y}L{hand.x} {hand.y}", 4.0)
   ink.place(pen, hand, () => ink.fill(pen, shape(actor.prop)))
 
-  // Rose's ribbons are tinted by hand, in every frame.
+  // Rose is tinted by hand, in every frame.
   if actor.who == :rose {
     ink.dip(pen, tints.rose.css(light: 0.92))
-    ink.fill(pen, ribbon)
+    ink.fill(pen, sash)
+    ink.fill(pen, if is_child { hair_ribbon } else { hair_flower })
   }
 }
 
 fn limb(angle: F64) -> Vector { Vector(angle.sin(), angle.cos()) * 16.0 }
+
+// Writes the family's names on the ground beneath them, in two rows so that neighbors don't
+// collide.
+pub fn draw_names(pen: Pen, cast: [Actor], tint: Tint) {
+  pen.font = "italic 13px Georgia, 'Liberation Serif', serif"
+  pen.text_align = :center
+  for place, actor in cast {
+    if not actor.who.is_family or farmhouse.hides(actor.x) { continue }
+    pen.fill_style = (if actor.who == :rose { tints.rose } else { tint }).css(light: 0.9)
+    pen.fill_text(actor.who.called, actor.x, 20 + 14 * (place % 2))
+  }
+}

@@ -20,7 +20,7 @@ pub table Framing | x: F64 | zoom: F64 {
   yard            | -130.0 | 1.4
   tree            | -160.0 | 1.5
   lane            | -330.0 | 1.7
-  paddock         | 400.0  | 1.6
+  paddock         | 430.0  | 1.6
 }
 
 pub data Shot {
@@ -35,14 +35,14 @@ pub fn shot(fate: Fate, scene: Scene, time: F64) -> Shot {
   match scene {
     :reading => reading(fate, time)
     :parting => parting(fate, time)
-    :venture => in_the_paddock(standing(fate.steward, 335.0).talking(time), standing(:rose, 292.0))
+    :venture => in_the_paddock(standing(fate.steward, 362.0).talking(time), standing(:rose, 306.0))
     :success => in_the_paddock(
-      standing(fate.steward, 335.0).dancing(time),
-      standing(:rose, 292.0).dancing(time),
+      standing(fate.steward, 362.0).dancing(time),
+      standing(:rose, 306.0).dancing(time),
     )
     :failure => in_the_paddock(
-      standing(fate.steward, 335.0).reaching(2.4 - 2.2 * ease(time, 0.5, 0.9)).leaning(0.15 * time),
-      standing(:rose, 292.0).waving(time),
+      standing(fate.steward, 362.0).reaching(2.4 - 2.2 * ease(time, 0.5, 0.9)).leaning(0.15 * time),
+      standing(:rose, 306.0).waving(time),
     )
     :letter => letter(time)
     :room_given(guest) => welcome(fate.steward, guest, time)
@@ -126,12 +126,10 @@ fn with_lantern(who: Person, share: F64) -> Actor {
 }
 
 fn welcome(host: Person, guest: Person, time: F64) -> Shot {
-  arriving = walking(guest, -260.0, -90.0, ramp(time, 0.0, 0.35))
-  entering = walking(guest, -90.0, indoors, ramp(time, 0.5, turning_point))
-  at_night([
-    (if time < 0.5 { arriving } else { entering }).holding(:bag),
-    with_lantern(host, ramp(time, 0.0, 0.25)),
-  ])
+  arriving = walking(guest, -300.0, -185.0, ramp(time, 0.0, 0.25))
+  entering = walking(guest, -185.0, indoors, ramp(time, 0.4, turning_point))
+  visitor = if time < 0.4 { arriving } else { entering }
+  at_night([with_lantern(host, ramp(time, 0.0, 0.25)), visitor.holding(:bag)])
 }
 
 fn going_away(wanderer: Person, time: F64) -> Actor {

@@ -5,7 +5,7 @@ import ../rules/luck
 import ../vector { Vector }
 import ./ink { Pen }
 
-const paddock = Vector(470.0, 0.0)
+const paddock = Vector(500.0, 0.0)
 
 const sheep = "M-19-14a8 8 0 0 1-3-14a8 8 0 0 1 13-6a9 9 0 0 1 15 0a8 8 0 0 1 10 0l-3-6l8 3q8 0 12 10q-3 5-12 1a9 9 0 0 1-7 13v13h-4v-12h-22v12h-4Z"
 const goose = "M-22-28q10 6 26 2q6-4 3-20q2-9 9-4l8 4l-10 2q8 30-12 33v9h5v2h-8v-11q-17-2-21-17Z"
