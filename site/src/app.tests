@@ -1,5 +1,6 @@
-import test_tabs { BrowserTab, css, wait }
-import ./driving { canvas, click_farm, open_still, reading_shown }
+import test_tabs { BrowserTab, css, open_tab, wait }
+import ./driving { canvas, click_farm, color_shown, farm_pixel, open_still, reading_shown }
+import ./vector { Vector }
 
 with test_tabs
 
@@ -87,4 +88,15 @@ test "the buttons and the keys zoom, and Enter chooses the farm in the middle" {
   expect tab.is_disabled("Zoom out")
   tab.press_in(canvas(), "enter")
   expect tab.texts(css(".paper h2")) != ["Copy No. 7"]
+}
+
+test "the orchard comes into leaf as the page opens" {
+  tab = open_tab("/")
+  tab.set_frame_rate(4)
+  wait(300ms)
+  crown = farm_pixel(tab, 20) - Vector(25.0, 75.0)
+  samples = List.filled_by(8, step => crown + Vector(F64(step), 0.0))
+  expect samples.all(pixel => color_shown(tab, pixel) == "dark")
+  wait(4s)
+  expect samples.any(pixel => color_shown(tab, pixel) != "dark")
 }

@@ -15,6 +15,9 @@ var as_copied = punctuation.as_copied(@orchard.lineage, clerks_seed)
 pub var commas = copy @as_copied
 pub var chosen = first_choice
 
+// The bare trees come into leaf when the page opens. A copy has appeared if its reach is within this.
+pub var grown = 0.0
+
 pub var last_change: Ripple? = none
 pub var ripple_progress = 0.0
 pub var news = ""
@@ -54,4 +57,9 @@ action spread_news() {
   @last_change = none
   await sleep(4s)
   @news = ""
+}
+
+task grow {
+  furthest = @orchard.plots.map(plot => plot.reach).max() else 0.0
+  await motion.over(3.5, share => @grown = share * furthest)
 }

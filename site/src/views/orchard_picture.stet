@@ -90,7 +90,7 @@ fn speck_pixels(raster: Raster, camera: Camera) -> List<u8> {
   rarity = 1.0 - F64(search.found) / F64(search.passing.size)
   var pixels = List.filled(4 * raster.width * raster.height, u8(0))
   for id, plot in estate.orchard.plots {
-    if not camera.sees(plot.at, cameos.radius) { continue }
+    if plot.reach > estate.grown or not camera.sees(plot.at, cameos.radius) { continue }
     lamp = lamp_of(id, plot)
     shine = if search.passing[id] { plot.shine + rarity * (1.0 - plot.shine) } else { plot.shine }
     resting = 0.62 + 0.3 * shine + moonlight * (2.3 * shine * shine - 0.3)

@@ -33,6 +33,7 @@ task repaint {
     viewpoint.camera,
     estate.commas,
     estate.chosen,
+    estate.grown,
     estate.ripple_progress,
     search.filter,
     screening.frame
