@@ -1,48 +1,51 @@
 // Paints the lines that join each copy to its source.
 import browser
 import math { tau }
+import ../film/ink { Pen }
 import ../vector { Vector }
 import ./camera { Camera }
 import ./planting { Orchard, tree_count }
 
 // Branches are drawn in batches of one thickness, and each batch bears twice as much as the last.
 const thicknesses = 12
+
+const root = "#323b55"
 const bark = "#7c879e"
+const twig = "#414b63"
 
-// The copies whose branches are in each batch.
-pub type Branches { batches: List<List<Int>> }
-
-pub fn Branches.new(orchard: Orchard) -> Branches {
-  var batches = List.filled(thicknesses, List<Int>())
-  for id in 2 * tree_count..orchard.plots.size {
-    batch = F64(orchard.descendants[id] + 1).log2().to_int_clamped(0, thicknesses - 1)
-    batches[batch].push(id)
-  }
-
-  Branches { batches }
-}
-
-pub fn Branches.paint(self, pen: CanvasRenderingContext2D, orchard: Orchard, camera: Camera) {
+pub fn paint(pen: Pen, orchard: Orchard, camera: Camera, in_view: [Int]) {
   // Branches thicken more slowly than the farms grow, or they'd hide them.
   unit = camera.scale.pow(0.6)
   pen.line_cap = :round
-  stroke_branches(pen, orchard, camera, List.filled_by(tree_count, id => id), unit, "#323b55")
+  stroke_branches(pen, orchard, camera, List.filled_by(tree_count, id => id), unit, root)
   for foot in 0..tree_count {
     top = orchard.plots[tree_count + foot].at
     paint_trunk(pen, camera.to_screen(orchard.plots[foot].at), camera.to_screen(top), unit)
   }
 
-  for size, batch in @batches {
+  for size, batch in by_thickness(orchard, in_view) {
     width = 0.07 * (1.34).pow(F64(size)) * unit
     if width > 0.3 {
-      stroke_branches(pen, orchard, camera, batch, width, if size > 8 { bark } else { "#414b63" })
+      stroke_branches(pen, orchard, camera, batch, width, if size > 8 { bark } else { twig })
     }
   }
 }
 
+// Leaves out the roots and the trunks.
+fn by_thickness(orchard: Orchard, ids: [Int]) -> List<List<Int>> {
+  var batches = List.filled(thicknesses, List<Int>())
+  for id in ids {
+    if id < 2 * tree_count { continue }
+    doublings = 31 - Int(u32(orchard.descendants[id] + 1).leading_zeros())
+    batches[doublings].push(id)
+  }
+
+  batches
+}
+
 // Draws the branch that leads to each of these copies.
 pub fn stroke_branches(
-  pen: CanvasRenderingContext2D,
+  pen: Pen,
   orchard: Orchard,
   camera: Camera,
   ids: [Int],
@@ -56,7 +59,7 @@ pub fn stroke_branches(
   pen.stroke()
 }
 
-fn trace_branch(pen: CanvasRenderingContext2D, orchard: Orchard, camera: Camera, id: Int) {
+fn trace_branch(pen: Pen, orchard: Orchard, camera: Camera, id: Int) {
   plot = orchard.plots[id]
   source = orchard.plots[orchard.lineage.sources[id]]
   if not camera.sees(plot.at, plot.reach - source.reach) { return }
@@ -67,7 +70,7 @@ fn trace_branch(pen: CanvasRenderingContext2D, orchard: Orchard, camera: Camera,
 }
 
 // A trunk flares into a pool of moonlight at its foot.
-fn paint_trunk(pen: CanvasRenderingContext2D, foot: Vector, top: Vector, unit: F64) {
+fn paint_trunk(pen: Pen, foot: Vector, top: Vector, unit: F64) {
   pen.fill_style = "rgb(150 170 215 / 0.035)"
   for ring in 1..=4 {
     pen.begin_path()

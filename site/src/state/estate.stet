@@ -15,7 +15,8 @@ var as_copied = punctuation.as_copied(@orchard.lineage, clerks_seed)
 pub var commas = copy @as_copied
 pub var chosen = first_choice
 
-// The bare trees come into leaf when the page opens. A copy has appeared if its reach is within this.
+// The bare trees come into leaf when the page opens. A copy has appeared if its reach is within
+// this.
 pub var grown = 0.0
 
 pub var last_change: Ripple? = none

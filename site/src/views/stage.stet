@@ -3,71 +3,18 @@ import browser
 import icons { Icon }
 import extra/gestures
 import extra/zoomable/buttons
-import ../film/ink { Pen }
-import ../film/projector
-import ../orchard/cameos
 import ../state/estate
-import ../state/motion
 import ../state/screening
 import ../state/search
 import ../state/viewpoint
 import ../vector { Vector }
 import ./cinema
-import ./orchard_picture
+import ./picture
 
 // How many pixels from a farm a press may land.
 const finger_reach = 11.0
 
-var canvas: HTMLCanvasElement? = none
 var pointers = gestures.Pointers()
-
-fn attach(element: HTMLCanvasElement) {
-  ResizeObserver(_ => {
-    viewpoint.resize(Vector(F64(element.client_width), F64(element.client_height)))
-    @canvas = element
-  }).observe(element)
-}
-
-task repaint {
-  restart on @canvas is none,
-    viewpoint.camera,
-    estate.commas,
-    estate.chosen,
-    estate.grown,
-    estate.ripple_progress,
-    search.filter,
-    screening.frame
-
-  element = @canvas else return
-  pen = element.get_context("2d") else return
-  frame = viewpoint.camera.frame
-  sharpness = min(window.device_pixel_ratio, 2.0)
-  (width, height) = ((frame.x * sharpness).round(), (frame.y * sharpness).round())
-  if F64(element.width) != width or F64(element.height) != height {
-    element.width = width
-    element.height = height
-  }
-
-  pen.set_transform(sharpness, 0, 0, sharpness, 0, 0)
-  if screening.iris < 1.0 { orchard_picture.paint(pen) }
-  if screening.iris > 0.0 { paint_film(pen) }
-}
-
-// The film begins exactly over its farm's cameo, and opens until it reaches the frame's corners.
-fn paint_film(pen: Pen) {
-  camera = viewpoint.camera
-  closed = cameos.radius * camera.scale
-  screen = projector.Screen {
-    middle: camera.to_screen(estate.orchard.plots[estate.chosen].at),
-    scale: closed / cameos.film_radius,
-    iris: closed + screening.iris * (camera.frame.length() / 2.0 + 1.0 - closed),
-    flickers: not motion.is_reduced(),
-  }
-
-  pen.global_alpha = min(1.0, 6.0 * screening.iris)
-  projector.project(pen, screen, screening.fate, screening.frame)
-  pen.global_alpha = 1
-}
 
 fn tap(event: PointerEvent) {
   if screening.is_watching {
@@ -117,7 +64,7 @@ pub view Stage() {
       }
       tabindex="0"
       on.keydown={press(event)}
-      on.mount={attach(element)}
+      on.mount={picture.attach(element)}
       on.pointerdown={if event.button == 0 { @pointers.press(event) }}
       on.pointermove={if @pointers.move(event) is some(gesture) { screening.steer(gesture) }}
       on.pointerup={if @pointers.lift(event) { tap(event) }}
