@@ -25,6 +25,13 @@ main {
     "side  desk" auto
     / 20.5rem minmax(0, 1fr);
   height: 100dvh;
+  background: var(--night);
+  --background: var(--night);
+  --card: #161b2e;
+  --popover: #161b2e;
+  --secondary: #222940;
+  --muted: #222940;
+  --accent: #2b3450;
   color: var(--silver);
   font-variant-numeric: lining-nums;
 }
@@ -52,3 +59,17 @@ main > header p { margin: 0.4rem 0 0; color: var(--pewter); line-height: 1.35 }
 .reading-after_mary { --tint: rgb(250 196 112) }
 .reading-after_ann { --tint: rgb(112 186 245) }
 .reading-after_lee { --tint: rgb(216 222 236) }
+
+/* On a phone the parts are stacked, with the orchard and its will on the first screen. */
+@media (max-width: 62rem), (max-height: 32rem) {
+  main {
+    grid-template: "title" auto "stage" min(85vw, max(100svh - 24rem, 17rem)) "desk" auto "side" 1fr / minmax(0, 1fr);
+    height: auto;
+    min-height: 100svh;
+  }
+
+  main > header { padding: 0.7rem 1.25rem }
+  main > header, aside { border-right: 0 }
+  main > header p { margin-top: 0.15rem; font-size: 0.92rem }
+  h1 { font-size: 1.9rem }
+}

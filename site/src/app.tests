@@ -100,3 +100,16 @@ test "the orchard comes into leaf as the page opens" {
   wait(4s)
   expect samples.any(pixel => color_shown(tab, pixel) != "dark")
 }
+
+test "on a phone the page fits, a pinch zooms, and a film comes into view" {
+  tab = open_still("/")
+  tab.resize(360, 740)
+  expect not tab.overflows_horizontally(css("html"))
+  tab.finger_down(canvas(), 160.0, 150.0)
+  tab.finger_down(canvas(), 200.0, 150.0, finger: 2)
+  tab.finger_move(canvas(), 320.0, 150.0, finger: 2)
+  tab.cancel_touch()
+  expect tab.is_enabled("Zoom out") and tab.texts(css(".paper h2")) == ["Copy No. 7"]
+  tab.click("Watch one")
+  expect tab.bounding_box(canvas()).y > -1.0 and not tab.overflows_horizontally(css("html"))
+}

@@ -39,6 +39,9 @@ pub fn watch(id: Int) {
   @is_playing = true
   @playhead = 0
   @pull = 1.0
+
+  // On a phone, the button that was pressed may be a screen below the picture.
+  Window.scroll_into_view("stage")
   is_near = viewpoint.camera.closeness() > 0.1 and viewpoint.camera.sees(@farm, 4.0)
   viewpoint.fly_to(Camera.close_up(viewpoint.camera.frame, @farm), if is_near { 0.9 } else { 3.0 })
 }

@@ -62,3 +62,12 @@ dd span::before {
 .bead:hover, .bead[aria-pressed="true"] {
   background: radial-gradient(circle, var(--tint) 4px, transparent 5px 6px, var(--rose) 6.5px 7.5px, transparent 8px);
 }
+
+@media (max-width: 75rem) {
+  .desk { flex-wrap: wrap; column-gap: 1rem; height: auto; min-height: 12.5rem; padding: 0.9rem 0.75rem }
+  .paper { padding-inline: 0.8rem }
+  .reading { flex: 1 1 17rem; max-width: 28rem }
+  .heirs { font-size: 1.05rem }
+  .left-out { column-gap: 0.5rem; font-size: 0.85rem }
+  .go { width: 100% }
+}

@@ -47,3 +47,8 @@ canvas.watching { cursor: pointer }
   border-radius: var(--radius);
   pointer-events: none;
 }
+
+@container (max-width: 34rem) {
+  .hint { bottom: 0.3rem; left: 0.2rem; font-size: 0.72rem }
+  .news { top: 0.5rem; left: 0.3rem; max-width: 50%; font-size: 0.85rem; line-height: 1.2 }
+}

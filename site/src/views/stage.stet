@@ -51,7 +51,7 @@ fn turn_wheel(event: PointerEvent) {
 }
 
 pub view Stage() {
-  <section class="stage" aria-label="The orchard">
+  <section id="stage" class="stage" aria-label="The orchard">
     <canvas
       class.watching={screening.is_watching}
       role="img"
