@@ -14,7 +14,7 @@ view Page() {
     <header>
       <h1>"And " <em>"Rose"</em></h1>
       <p>
-        "One will, copied 100,000 times. Each speck is a farm, and its heirs depend on where the comma landed."
+        "One will, copied 100,000 times. Each speck is a farm, and its heirs depend on where the comma landed. Little Rose inherits in them all."
       </p>
     </header>
     <Stage/>

@@ -19,7 +19,7 @@ const night = "#0a0e1b"
 
 // Specks dissolve into cameos as the camera's scale goes from the first of these to the second.
 const cameos_begin = 17.0
-const specks_end = 23.0
+pub const specks_end = 23.0
 
 // Past this many pixels, specks are painted smaller and stretched, to keep a large screen smooth.
 const most_speck_pixels = 2_400_000.0
@@ -100,7 +100,7 @@ fn Painter.speck_pixels(
 
 // The farm at the foot of a tree would be lost against the trunk at its true size.
 fn paint_feet(pen: Pen, orchard: Orchard, camera: Camera, lighting: Lighting) {
-  radius = max(3.0, cameos.radius * camera.scale)
+  radius = max((3.5 * camera.scale).clamp(2.0, 3.0), cameos.radius * camera.scale)
   for id, plot in orchard.plots[..tree_count] {
     pen.fill_style = night
     ink.disk(pen, camera.to_screen(plot.at), radius + 1.0)

@@ -1,12 +1,12 @@
 // Everyone who has a part in the films. The first six are the family, and the rest come up the
 // lane.
 pub table Person | called: Str       | is_family: Bool | about: Str {
-  mary           | "Mary"            | true            | "his sister, who keeps the keys"
-  mary_ann       | "Mary Ann"        | true            | "his son’s widow, who sings"
-  ann_lee        | "Ann Lee"         | true            | "his niece, who mends things"
-  lee            | "Lee"             | true            | "his nephew, who owns a fiddle"
-  mary_ann_lee   | "Mary Ann Lee"    | true            | "his cousin from town, in the hat"
-  rose           | "Rose"            | true            | "his granddaughter, aged six"
+  mary           | "Mary"            | true            | "Rose’s great-aunt, who keeps the keys"
+  mary_ann       | "Mary Ann"        | true            | "Rose’s aunt, who sings"
+  ann_lee        | "Ann Lee"         | true            | "Rose’s cousin, who mends things"
+  lee            | "Lee"             | true            | "Rose’s uncle, who owns a fiddle"
+  mary_ann_lee   | "Mary Ann Lee"    | true            | "a relation from town, in a hat"
+  rose           | "Rose"            | true            | "who is six when the will is read"
   clerk          | "the old clerk"   | false           | "who copied out the will"
   soldier        | "a soldier"       | false           | "who has forgotten his way home"
   foundling      | "a foundling"     | false           | "with a label on her coat"

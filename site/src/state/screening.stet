@@ -39,9 +39,7 @@ pub fn watch(id: Int) {
   @is_playing = true
   @playhead = 0
   @pull = 1.0
-
-  // On a phone, the button that was pressed may be a screen below the picture.
-  Window.scroll_into_view("stage")
+  show_stage()
   is_near = viewpoint.camera.closeness() > 0.1 and viewpoint.camera.sees(@farm, 4.0)
   viewpoint.fly_to(Camera.close_up(viewpoint.camera.frame, @farm), if is_near { 0.9 } else { 3.0 })
 }
@@ -88,7 +86,13 @@ pub fn zoom_by(factor: F64) {
   viewpoint.fly_to(to, if factor == 0.0 { 1.6 } else { 0.5 })
 }
 
-pub fn seek(to: Int) { @playhead = to }
+pub fn seek(to: Int) {
+  @playhead = to
+  show_stage()
+}
+
+// On a phone, the button that was pressed may be a screen below the picture.
+fn show_stage() { Window.scroll_into_view("stage") }
 
 pub fn play_or_pause() {
   @is_playing = not @is_playing

@@ -23,7 +23,7 @@
 /* Every studio put its mark at the foot of its cards. */
 .title-card::after { content: "," / ""; color: var(--rose); font-size: 2em; line-height: 0.1 }
 
-.the-end { margin: 9cqh 0 0; color: #07080d; font-size: min(8cqw, 11cqh); font-style: italic; line-height: 1 }
+.the-end { width: 44cqw; margin: 24cqh 0 0; color: #07080d; font-size: min(6.5cqw, 10cqh); font-style: italic; line-height: 1 }
 
 .controls { position: absolute; inset: auto 1rem 0.5rem 0.5rem; display: flex; align-items: center; gap: 0.5rem }
 .controls input { flex: 1; min-width: 0 }

@@ -1,5 +1,6 @@
 // What's laid over and beside a film: its title cards, its controls and its program.
 import icons { Icon }
+import page
 import ../film/cards
 import ../film/reel
 import ../rules/story
@@ -53,11 +54,23 @@ pub view Controls() {
 
 // Every card of the film, to read at once or to jump to.
 pub view Program() {
+  // The list follows the film. On a phone it isn't cut off, so the page stays where it is.
+  task follow_the_film {
+    restart on screening.instant.scene
+
+    await next_draw()
+    list = page.rect(".program") else return
+    row = page.rect("#scene-{screening.instant.scene}") else return
+    if row.y < list.y or row.y + row.height > list.y + list.height {
+      Window.scroll_into_view("scene-{screening.instant.scene}")
+    }
+  }
+
   <section class="program reading-{estate.comma.name}">
     <h2>"Forty years at farm {estate.number(estate.chosen)}"</h2>
     <ol>
       for index, each_scene in screening.scenes key index {
-        <li>
+        <li id="scene-{index}">
           <button
             class="plain"
             aria-current={index == screening.instant.scene}

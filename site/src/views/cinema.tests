@@ -95,3 +95,10 @@ test "a flight to a film can be called off halfway" {
   wait(8s)
   expect not tab.is_visible(css(".title-card")) and tab.is_enabled("Zoom out")
 }
+
+test "the program scrolls to the scene that's playing" {
+  tab = open_film()
+  tab.press_in("The forty years", "end")
+  expect tab.texts(css(".program [aria-current=true] time")) == ["1928"]
+  expect tab.bounding_box(css(".program li:last-child")).overlaps(tab.bounding_box(css(".program")))
+}

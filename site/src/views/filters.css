@@ -32,7 +32,8 @@ legend {
 .reading input { accent-color: var(--tint); --primary: var(--tint); border-color: var(--tint) }
 
 .count { margin-left: auto; color: var(--pewter); font-size: 0.9rem; font-style: normal; font-variant-numeric: lining-nums tabular-nums }
-.guest { display: grid; line-height: 1.2 }
+.guest { display: grid; padding-block: 0.25rem; line-height: 1.2 }
+.guest small { color: var(--pewter); font-size: 0.8rem; font-style: italic }
 
 footer {
   display: flex;

@@ -3,6 +3,7 @@ import browser
 import icons { Icon }
 import extra/gestures
 import extra/zoomable/buttons
+import ../orchard/painter
 import ../state/estate
 import ../state/screening
 import ../state/search
@@ -75,7 +76,7 @@ pub view Stage() {
       <cinema.TitleCard/>
       <cinema.Controls/>
     } else {
-      <p class="hint">"Pick any speck to read its copy." <br/> "Zoom in to find the farm."</p>
+      <Hint/>
       <buttons.Buttons
         can_zoom_in={true}
         can_zoom_out={not viewpoint.is_overview}
@@ -89,4 +90,14 @@ pub view Stage() {
       </button>
     }
   </section>
+}
+
+view Hint() {
+  <p class="hint">
+    if viewpoint.camera.scale < painter.specks_end {
+      "Pick any speck to read its copy." <br/> "Zoom in to find the farm."
+    } else {
+      "A pink lamp is Rose’s, or a guest’s." <br/> "Press a farm twice to watch it."
+    }
+  </p>
 }
