@@ -113,3 +113,10 @@ test "on a phone the page fits, a pinch zooms, and a film comes into view" {
   tab.click("Watch one")
   expect tab.bounding_box(canvas()).y > -1.0 and not tab.overflows_horizontally(css("html"))
 }
+
+test "the page survives someone who presses anything" {
+  set_time_limit(240s)
+  tab = open_still("/")
+  tab.set_frame_rate(2)
+  tab.run_random_steps(40)
+}

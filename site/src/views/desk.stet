@@ -28,7 +28,9 @@ pub view Desk() {
         </dd>
         <dt>"Left out"</dt>
         <dd class="left-out">
-          for relative in will.left_out(estate.comma) { <span data-tip={relative.about}>{relative.called}</span> }
+          for relative in will.left_out(estate.comma) {
+            <span data-tip={relative.about}>{relative.called}</span>
+          }
         </dd>
         <dt>"Copied via"</dt>
         <dd class="ancestry"><Ancestry/></dd>

@@ -1,0 +1,53 @@
+import test_tabs { BrowserTab, css }
+import ../driving { color_shown, frame, open_still }
+import ../film/farmhouse
+import ../rules/people { Person }
+
+with test_tabs
+
+// Where a point of the farm is on the canvas, in the last frame of a film. The camera is then on
+// the yard, 130 units to the left, and has zoomed to 1.45 with the ground 240 units below the
+// middle.
+fn in_last_frame(tab: BrowserTab, point: Vector) -> Vector {
+  frame(tab) / 2.0 + Vector((point.x + 130.0) * 1.45, point.y * 1.45 + 240.0) * film_unit(tab)
+}
+
+// The same in the cameo that's left in the middle when the camera backs out to a fifth of the size.
+fn in_cameo(tab: BrowserTab, point: Vector) -> Vector {
+  frame(tab) / 2.0 + Vector(point.x, point.y + 170.0) * (0.2 * film_unit(tab))
+}
+
+fn film_unit(tab: BrowserTab) -> F64 { frame(tab).x / 1.7 * 0.42 / 300.0 }
+
+// The windows of Mary, Mary Ann, Ann Lee, Lee, Mary Ann Lee and Rose, then the lean-to's, and last
+// the place of the pear tree's trunk, which is dark if the tree stands.
+fn farm_shown(tab: BrowserTab, locate: fn(BrowserTab, Vector) -> Vector) -> Text {
+  panes = (people.family + [Person.clerk]).map(who => farmhouse.window_of(who) + Vector(-8.0, 11.0))
+  (panes + [Vector(-135.0, -60.0)]).map(point => color_shown(tab, locate(tab, point))).join(" ")
+}
+
+fn cards_say(tab: BrowserTab, words: Str) -> Bool { tab.has_text(css(".program"), words) }
+
+test "a film ends with the lamps and the tree that its cards told of, and so does its cameo" {
+  tab = open_still("/?copy=7&view=film&moved=7.Mary")
+  expect cards_say(tab, "gives Lee a room") and cards_say(tab, "Rose takes in Mary Ann.")
+  expect cards_say(tab, "The pear tree stands.")
+  tab.press_in("The forty years", "end")
+  expect farm_shown(tab, in_last_frame) == "amber rose amber rose dark rose dark dark"
+  tab.click("Back to the orchard")
+  expect farm_shown(tab, in_cameo) == "amber rose amber rose dark rose dark dark"
+}
+
+test "the sky shows where a pear tree was lost, and a moved comma changes a cameo's lamps" {
+  tab = open_still("/?copy=3&view=film")
+  expect cards_say(tab, "The pear tree is gone.") and cards_say(tab, "Mary is turned away.")
+  tab.press_in("The forty years", "end")
+  lonely = "dark dark dark dark silver rose dark silver"
+  expect farm_shown(tab, in_last_frame) == lonely
+  tab.click("Back to the orchard")
+  tab.press_in("The comma", "left")
+  lamps = farm_shown(tab, in_cameo)
+  expect lamps.words().list() is [_, "blue", _, "blue", _, "rose", ..]
+  tab.press_in("The comma", "right")
+  expect farm_shown(tab, in_cameo) == lonely
+}
