@@ -27,12 +27,11 @@ pub fn words(fate: Fate, scene: Scene) -> Text {
     :war => war(telling)
     :rose_takes_in(guest) => "Rose takes in {guest.called}. {welcome(guest, telling)}"
     :funeral => "{steward} dies {last_days(fate.steward)} Rose goes on lighting the lamp."
-    :dance => "The first good harvest of the peace. {steward}, who is too old to dance, dances."
-    :knock => "Snow, and somebody at the gate. It is {wanderer}, whom the comma left out."
-    :turned_away =>
-      "{steward} reaches the door first. “The will was perfectly clear.” {wanderer} is turned away."
-    :too_proud => "{wanderer} counts the lit windows, and cannot knock. Rose finds only footprints."
-    :replanting => "In the pocket of a very small pinafore, Rose finds one pear pip."
+    :dance => dance(steward, telling)
+    :knock => "Snow, and somebody at the gate. It is {wanderer}, {remains(fate.wanderer)}"
+    :turned_away => "{steward} {refusal(fate.steward, telling)} {wanderer} is turned away."
+    :too_proud => "{wanderer} {hesitation(telling)}"
+    :replanting => replanting(telling)
     :finale => finale(fate)
   }
 }
@@ -162,6 +161,41 @@ table last_days(steward: Person) -> Str {
   :ann_lee  => "with a better hinge half drawn."
   :lee      => "owing everyone, and everyone comes."
   else      => "in her hat. The mason charges for three."
+}
+
+fn dance(steward: Str, telling: Telling) -> Text {
+  match telling {
+    :first => "The first good harvest of the peace. {steward}, who is too old to dance, dances."
+    :second =>
+      "{steward} has a birthday, and will not say which. There is dancing until milking time."
+  }
+}
+
+table remains(wanderer: Person) -> Str {
+  :mary     => "with a ring of keys that open nothing."
+  :mary_ann => "who has sung her voice away."
+  :ann_lee  => "who has had to sell the bicycle."
+  :lee      => "in the coat that he left in."
+  else      => "under what is left of the hat."
+}
+
+table refusal(steward: Person, telling: Telling) -> Str {
+  :mary     | _       => "has counted the potatoes, and Rose is asleep."
+  :mary_ann | _       => "is hard for once in her life, and never sings again."
+  :ann_lee  | _       => "has filled the spare room with an engine, and Rose is out."
+  :lee      | _       => "is expecting the bailiff, and shouts that they have all moved."
+  _         | :first  => "reaches the door first. “The will was perfectly clear.”"
+  _         | :second => "comes to the door to say that she is not at home."
+}
+
+table hesitation(telling: Telling) -> Str {
+  :first  => "counts the lit windows, and cannot knock. Rose finds only footprints."
+  :second => "hears laughter inside, and will not spoil it. Rose is a minute too late."
+}
+
+table replanting(telling: Telling) -> Str {
+  :first  => "In the pocket of a very small pinafore, Rose finds one pear pip."
+  :second => "“Plant pears for your heirs,” the saying goes. Rose fetches the spade."
 }
 
 fn finale(fate: Fate) -> Text {
