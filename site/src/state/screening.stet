@@ -26,12 +26,15 @@ pub live last_frame = reel.last_frame(@scenes.size)
 // Moving the comma can shorten the film under the playhead.
 pub live frame = min(@playhead, @last_frame)
 pub live instant = reel.instant(@frame, @scenes.size)
+pub live scene = @scenes[@instant.scene]
 
 live farm = estate.orchard.plots[estate.chosen].at
 
 // The iris opens from 0 to 1 as the camera arrives at the farm, and closes as it leaves.
 pub live iris = ease(viewpoint.camera.closeness(), doorstep, 0.99)
   * (1.0 - ease(viewpoint.camera.middle.distance_to(@farm), 0.05, 0.6))
+
+pub live is_running = @is_watching and @is_playing and @iris == 1.0
 
 pub fn watch(id: Int) {
   estate.choose(id)
@@ -100,7 +103,7 @@ pub fn play_or_pause() {
 }
 
 task turn_the_crank {
-  run while @is_watching and @is_playing and @iris == 1.0
+  run while @is_running
 
   frame_time = 1000.0 / F64(reel.frames_a_second)
   var last = await Window.next_frame(), owed = 0.0

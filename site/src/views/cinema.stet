@@ -5,10 +5,10 @@ import ../film/cards
 import ../film/reel
 import ../rules/story
 import ../state/estate
+import ../state/pianist
 import ../state/screening
 
-live scene = screening.scenes[screening.instant.scene]
-live year = story.year(screening.fate, @scene)
+live year = story.year(screening.fate, screening.scene)
 live has_ended = screening.frame == screening.last_frame
 
 pub view TitleCard() {
@@ -16,7 +16,7 @@ pub view TitleCard() {
     if screening.iris == 1.0 and screening.instant.card > 0.0 {
       <div class="title-card" style.opacity={screening.instant.card}>
         <time>{@year}</time>
-        <p>{cards.words(screening.fate, @scene)}</p>
+        <p>{cards.words(screening.fate, screening.scene)}</p>
       </div>
     } else if @has_ended {
       <p class="the-end">"The End"</p>
@@ -49,6 +49,15 @@ pub view Controls() {
       on.input={screening.seek(value)}
     />
     <span class="year">{@year}</span>
+    <button
+      class="ghost icon"
+      aria-label="Piano"
+      aria-pressed={pianist.is_on}
+      data-tip="Piano"
+      on.click={pianist.toggle()}
+    >
+      if pianist.is_on { <Icon name={icons.volume_2}/> } else { <Icon name={icons.volume_x}/> }
+    </button>
   </div>
 }
 
@@ -69,15 +78,15 @@ pub view Program() {
   <section class="program reading-{estate.comma.name}">
     <h2>"Forty years at farm {estate.number(estate.chosen)}"</h2>
     <ol>
-      for index, each_scene in screening.scenes key index {
+      for index, scene in screening.scenes key index {
         <li id="scene-{index}">
           <button
             class="plain"
             aria-current={index == screening.instant.scene}
             on.click={screening.seek(reel.card_frame(index))}
           >
-            <time>{story.year(screening.fate, each_scene)}</time>
-            <span>{cards.words(screening.fate, each_scene)}</span>
+            <time>{story.year(screening.fate, scene)}</time>
+            <span>{cards.words(screening.fate, scene)}</span>
           </button>
         </li>
       }

@@ -102,3 +102,11 @@ test "the program scrolls to the scene that's playing" {
   expect tab.texts(css(".program [aria-current=true] time")) == ["1928"]
   expect tab.bounding_box(css(".program li:last-child")).overlaps(tab.bounding_box(css(".program")))
 }
+
+test "the piano is silent until it's asked for, and the film goes on with it" {
+  tab = open_film()
+  expect tab.attribute("Piano", "aria-pressed") == "false"
+  tab.click("Piano")
+  wait(4s)
+  expect tab.attribute("Piano", "aria-pressed") == "true" and tab.is_visible(css(".title-card"))
+}
