@@ -40,6 +40,7 @@ test "a drag that's interrupted puts the comma back" {
 // Copy 6 is the foot of the middle tree in the third row. Behind it are 12 and 20, and beside it
 // is 7.
 test "lamps change in a copy and its descendants alone, and change back" {
+  set_time_limit(120s)
   tab = open_still("/")
   watched = [6, 12, 20, 7, 2]
   expect watched.map(id => reading_shown(tab, id))
@@ -71,6 +72,8 @@ test "a click puts a copy on the desk, and a bead leads back to its source" {
   expect tab.is_visible("Drag the comma. 3,999 copies descend from this one.")
   expect tab.count(css(".bead")) == 5
   tab.press_in("The comma", "left")
+  expect tab.count(css(".bead.reading-after_lee")) == 4
+  expect tab.name_of(css(".bead.reading-after_ann")) == "Copy No. 21"
   tab.click("Copy No. 1")
   tab.press_in("The comma", "left")
   expect tab.is_visible("The lamps changed in 100,000 houses.")

@@ -1,5 +1,5 @@
 import test_tabs { BrowserTab, css }
-import ../driving { color_shown, frame, open_still }
+import ../driving { color_shown, farm_pixel, frame, open_still }
 import ../film/farmhouse
 import ../rules/people { Person }
 
@@ -50,4 +50,23 @@ test "the sky shows where a pear tree was lost, and a moved comma changes a came
   expect lamps.words().list() is [_, "blue", _, "blue", _, "rose", ..]
   tab.press_in("The comma", "right")
   expect farm_shown(tab, in_cameo) == lonely
+}
+
+test "a speck, and the cameo that it becomes, have their heirs' color unless a filter dims them" {
+  set_time_limit(120s)
+  tab = open_still("/?copy=26204&moved=26204.Mary")
+  speck = farm_pixel(tab, 26_203)
+  tab.click("Zoom in")
+  tab.click("Zoom in")
+  expect color_shown(tab, speck) == "amber"
+  tab.click("Mary Ann, Lee and Rose")
+  expect color_shown(tab, speck) == "dark"
+  tab.press_in("The comma", "right")
+  expect color_shown(tab, speck) == "blue"
+
+  tab.click("Zoom in")
+  sky = speck - Vector(0.0, 15.0)
+  expect color_shown(tab, sky) == "blue"
+  tab.press_in("The comma", "left")
+  expect color_shown(tab, sky) == "dark"
 }
