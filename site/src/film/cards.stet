@@ -113,7 +113,7 @@ table rescue(rescuer: Person, peril: Peril) -> Str {
   :mary         | _      => "goes through his figures until he owes her ninepence."
   :mary_ann     | _      => "keeps a lantern under it all night, singing to stay awake."
   :ann_lee      | _      => "moors it to the mangle with a knot of her own invention."
-  :lee          | _      => "is just getting home at that hour, and beats out the flames with his coat."
+  :lee          | _      => "is just getting home at that hour, and sacrifices a pail of cider."
   :mary_ann_lee | :debt  => "pays him with her pearls. It surprises everyone that they are real."
   :mary_ann_lee | _      => "wraps it in her furs, and stands by in her nightgown, glaring."
   _             | :storm => "ties the washing line round it, and holds on until dawn."

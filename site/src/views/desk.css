@@ -4,8 +4,8 @@
   align-items: center;
   justify-content: center;
   gap: 0.75rem 1.75rem;
-  height: 10.75rem;
-  padding: 0 1.25rem;
+  min-height: 10.75rem;
+  padding: 0.5rem 1.25rem;
   background: var(--panel);
   border-top: 1px solid var(--rule);
 }
@@ -64,7 +64,7 @@ dd span::before {
 }
 
 @media (max-width: 75rem) {
-  .desk { flex-wrap: wrap; column-gap: 1rem; height: auto; min-height: 12.5rem; padding: 0.9rem 0.75rem }
+  .desk { flex-wrap: wrap; column-gap: 1rem; min-height: 12.5rem; padding: 0.9rem 0.75rem }
   .paper { padding-inline: 0.8rem }
   .reading { flex: 1 1 17rem; max-width: 28rem }
   .heirs { font-size: 1.05rem }

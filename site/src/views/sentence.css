@@ -1,6 +1,6 @@
 .sentence {
   padding: 0 0.2em 0.3em;
-  font-size: clamp(1.7rem, 2.9vw, 2.7rem);
+  font-size: clamp(min(1.7rem, 6.2vw), 2.9vw, 2.7rem);
   font-style: italic;
   line-height: 1.25;
   white-space: nowrap;
@@ -11,6 +11,8 @@
 }
 
 .sentence.dragging { cursor: grabbing }
+.sentence:focus-visible { outline: none }
+.sentence:focus-visible .comma::before { outline: 2px solid }
 
 .place { position: relative; display: inline-block; width: 0.45em; margin-left: 0.12em }
 
