@@ -7,6 +7,8 @@ import ./lineage { Lineage }
 import ./luck
 import ./will { Comma }
 
+part proofs/commas
+
 const copies_for_each_slip = 24
 
 table next(comma: Comma) -> Comma {
@@ -48,9 +50,37 @@ pub fn as_copied(lineage: Lineage, seed: Int) -> List<Comma> {
 // Puts the comma of the copy `id` at the place `to`.
 pub data Move { id: Int, to: Comma }
 
+// What a move does, for the claims about several of them.
+spec fn after_move(lineage: Lineage, commas: [Comma], move: Move) -> [Comma] {
+  claim result.size == commas.size
+
+  was = commas.get(move.id) else return commas
+  range_list(0, commas.size).map(id => if lineage.is_in_line(id, move.id) {
+    slipped(commas[id], slip_between(was, move.to))
+  } else {
+    commas[id]
+  })
+}
+
+spec fn after_moves(lineage: Lineage, commas: [Comma], moves: [Move]) -> [Comma] {
+  claim result.size == commas.size
+
+  last = moves.last() else return commas
+  after_move(lineage, after_moves(lineage, commas, moves[..moves.size - 1]), last)
+}
+
+spec fn are_within(lineage: Lineage, moves: [Move]) -> Bool {
+  every move in moves { 0 <= move.id < lineage.count() }
+}
+
+spec fn touches(moves: [Move], id: Int) -> Bool {
+  any move in moves { move.id == id }
+}
+
 pub fn moved(lineage: Lineage, commas: [Comma], move: Move) -> List<Comma> {
   require commas.size == lineage.count(), 0 <= move.id < commas.size
   claim result.size == commas.size and result[move.id] == move.to
+  claim result == after_move(lineage, commas, move)
 
   // A copy changes if it's in the line of one whose comma really moved, and never otherwise.
   claim every id in 0..commas.size {
@@ -81,11 +111,44 @@ pub proof fn other_slips_stay(lineage: Lineage, commas: [Comma], move: Move, id:
 
 // The fewest moves that turn `from` into `to`, in the order to make them.
 pub fn moves_between(lineage: Lineage, from: [Comma], to: [Comma]) -> List<Move> {
+  require from.size == lineage.count(), to.size == lineage.count()
+  claim are_within(lineage, result) and after_moves(lineage, from, result) == to
+  claim result.is_empty() == (from == to)
+
+  // There's one for each copy that now differs from its source in another way than it did.
+  claim result.size == changed_slips(lineage, from, to)
+
   var moves = List<Move>()
   for id, source in lineage.sources {
+    invariant every move in moves { 0 <= move.id < id and move.to == to[move.id] }
+    invariant is_ancestors_first(lineage, moves)
+    invariant every done in 0..id {
+      touches(moves, done) or not has_changed_slip(lineage, from, to, done)
+    }
+
+    invariant moves.size
+      == range_list(0, id).count(done => has_changed_slip(lineage, from, to, done))
+
     inherited = if id == 0 { Slip.faithful } else { slip_between(from[source], to[source]) }
     if slip_between(from[id], to[id]) != inherited { moves.push(Move { id, to: to[id] }) }
   }
 
+  proof ancestors_first_reaches(lineage, from, to, moves)
   moves
+}
+
+// No shorter list does the same, so "Put back" never counts more commas than were moved.
+pub proof fn moves_between_are_fewest(lineage: Lineage, from: [Comma], to: [Comma], made: [Move]) {
+  require from.size == lineage.count(), are_within(lineage, made)
+  require to == after_moves(lineage, from, made)
+  claim moves_between(lineage, from, to).size <= made.size
+
+  each_move_changes_one_slip(lineage, from, made)
+}
+
+// No copy is moved twice, or before a copy that it descends from.
+spec fn is_ancestors_first(lineage: Lineage, moves: [Move]) -> Bool {
+  every later in 0..moves.size {
+    every earlier in 0..later { not lineage.is_in_line(moves[earlier].id, moves[later].id) }
+  }
 }

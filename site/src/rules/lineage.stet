@@ -22,6 +22,7 @@ pub fn Lineage.add_copy_of(edit self, source: Int) -> Int {
 // This is what it means to descend from a copy, for the claims. A copy is in its own line.
 pub spec fn Lineage.is_in_line(self, id: Int, ancestor: Int) -> Bool {
   decreases id
+  claim if result { ancestor <= id }
 
   id == ancestor or (0 < id < @sources.size and @is_in_line(@sources[id], ancestor))
 }
