@@ -23,10 +23,20 @@ It's written in Stet, whose pages are experimental, and has been tried only in C
 |-|-|-|
 | The heirs follow the sentence as punctuated. | The heirs are exactly the people whose names are left when the sentence is cut at its comma and its “and”. Rose is always one. No scene changes who inherited, or has an heir given a room as a guest. | That the desk, the cards, the specks and the lamps show those heirs. |
 | Moving a comma changes only that copy and its descendants. | A move changes the comma in that copy and in every descendant, and in no other. A farm's fate is worked out from nothing but its number and its comma. | That a drag, a key or an address makes the move that was meant. |
-| Moving it back restores the same lives. | A move followed by the move back leaves every comma as it was, and so every fate. | Taking back several moves, *Put back*, and that the page then shows the same film. |
+| Moving it back restores the same lives. | A move followed by the move back leaves every comma as it was, and so every fate. | *Put back*, and that the page then shows the same film. |
 | Filters count the very stories that you can watch. | A farm passes a filter just when its list of scenes shows what was asked for, or for a reading, when it has that comma. The count is the number of such farms. The search for the next farm finds one that passes, whenever there is one. | That the page shows those counts, and that the film's cards and pictures tell that list of scenes. |
 
 The rules are in site/src/rules, which has no vars or views. The orchard's layout, the camera and the film's timing are only tested. The piano's notes are tested, but nobody has listened to it.
+
+### Taking back several moves
+
+A move carries every descendant's comma along, so the order can matter. This much is promised, and proved for any moves:
+
+- **Last first** always restores every comma, if each goes to where it was just before that move.
+- **Ancestors first** always does too, if each moved comma goes to where it began. Copies that don't descend from one another can be taken in either order.
+- **In any other order,** putting each moved comma once where it began restores them all just when each is put back while the comma of the copy that it was made from is where *it* began.
+
+For instance, move No. 21 and then its ancestor No. 7 to after Ann, which carries 21 on to after Mary. Put 21 back after Lee and then 7, and 21 is carried to after Mary again. The page still offers to *Put back 1 comma*, and that button restores everything after any moves.
 
 ## Where the brief was silent
 

@@ -152,3 +152,88 @@ spec fn is_ancestors_first(lineage: Lineage, moves: [Move]) -> Bool {
     every earlier in 0..later { not lineage.is_in_line(moves[earlier].id, moves[later].id) }
   }
 }
+
+// `backs` takes the moves last first, and puts each comma where it was just before that move.
+spec fn undoes_in_reverse(lineage: Lineage, start: [Comma], made: [Move], backs: [Move]) -> Bool {
+  backs.size == made.size and every turn, move in made {
+    back = backs[made.size - 1 - turn]
+    back.id == move.id and after_moves(lineage, start, made[..turn]).get(move.id) == back.to
+  }
+}
+
+pub proof fn undoing_in_reverse_restores(
+  lineage: Lineage,
+  start: [Comma],
+  made: [Move],
+  backs: [Move],
+) {
+  require start.size == lineage.count(), undoes_in_reverse(lineage, start, made, backs)
+  claim after_moves(lineage, after_moves(lineage, start, made), backs) == start
+
+  undoing_retraces(lineage, start, made, backs, made.size)
+}
+
+// `backs` moves each comma that `made` moved, once, to where it was at the start.
+spec fn puts_each_back(start: [Comma], made: [Move], backs: [Move]) -> Bool {
+  (every move in made { touches(backs, move.id) }) and every turn, back in backs {
+    start.get(back.id) == back.to and not touches(backs[..turn], back.id)
+  }
+}
+
+// This allows any order among copies that don't descend from one another.
+pub proof fn putting_back_ancestors_first_restores(
+  lineage: Lineage,
+  start: [Comma],
+  made: [Move],
+  backs: [Move],
+) {
+  require start.size == lineage.count(), puts_each_back(start, made, backs)
+  require is_ancestors_first(lineage, backs)
+
+  spec now = after_moves(lineage, start, made)
+  claim after_moves(lineage, now, backs) == start
+
+  every_changed_slip_is_touched(lineage, start, made, backs)
+  ancestors_first_reaches(lineage, now, start, backs)
+}
+
+// Whether the source of the copy `id`, if it has one, has its comma where it was at the start.
+spec fn is_source_back(lineage: Lineage, start: [Comma], commas: [Comma], id: Int) -> Bool {
+  source = lineage.sources.get(id) else return false
+  id == 0 or commas.get(source) == start.get(source)
+}
+
+// This settles every other order. It works just when each comma is put back while its source's is
+// where it began. Otherwise the source's return carries it off again.
+pub proof fn putting_back_restores_just_when(
+  lineage: Lineage,
+  start: [Comma],
+  made: [Move],
+  backs: [Move],
+) {
+  require start.size == lineage.count(), puts_each_back(start, made, backs)
+
+  spec now = after_moves(lineage, start, made)
+  claim (after_moves(lineage, now, backs) == start) == every turn, back in backs {
+    is_source_back(lineage, start, after_moves(lineage, now, backs[..turn]), back.id)
+  }
+
+  end = after_moves(lineage, now, backs)
+  every_changed_slip_is_touched(lineage, start, made, backs)
+  prove every turn, back in backs {
+    has_changed_slip(lineage, end, start, back.id)
+      != is_source_back(lineage, start, after_moves(lineage, now, backs[..turn]), back.id)
+  } by {
+    put_back_settles_slip(lineage, start, now, backs, turn)
+  }
+
+  prove every id in 0..start.size {
+    if not touches(backs, id) { not has_changed_slip(lineage, end, start, id) }
+  } by {
+    moves_keep_slip(lineage, now, backs, id)
+  }
+
+  if every id in 0..start.size { not has_changed_slip(lineage, end, start, id) } {
+    slips_settle_commas(lineage, end, start, start.size)
+  }
+}

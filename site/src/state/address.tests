@@ -19,3 +19,37 @@ test "a mangled address opens the orchard as the clerks left it" {
   tab = open_still("/?copy=100001&view=x&moved=0.Ann_7.Rose_99999999999999999999.Lee")
   expect tab.address() == "/?copy=7&view=orchard"
 }
+
+test "a comma that's put back before its ancestor's is still counted, and can be put back" {
+  tab = open_still("/?copy=21")
+  tab.press_in("The comma", "left")
+  tab.click("Copy No. 7")
+  tab.press_in("The comma", "left")
+  click_farm(tab, 20)
+  tab.press_in("The comma", "end")
+  expect tab.address() == "/?copy=21&view=orchard&moved=7.Ann_21.Lee"
+  tab.reload()
+  expect tab.is_visible("Put back 2 commas")
+  tab.click("Copy No. 7")
+  tab.press_in("The comma", "end")
+  expect tab.address() == "/?copy=7&view=orchard&moved=21.Mary"
+  tab.click("Put back 1 comma")
+  expect tab.address() == "/?copy=7&view=orchard"
+}
+
+test "the same lives come back with the ancestor put back first, or with all put back at once" {
+  tab = open_still("/?copy=21&view=film")
+  lives = tab.texts(css(".program li"))
+  tab.visit("/?copy=7&moved=21.Ann_7.Ann")
+  tab.press_in("The comma", "end")
+  click_farm(tab, 20)
+  tab.click("Watch its forty years")
+  expect tab.texts(css(".program li")) != lives
+  tab.press_in("The comma", "end")
+  expect tab.texts(css(".program li")) == lives and tab.address() == "/?copy=21&view=film"
+
+  tab.visit("/?copy=21&view=film&moved=21.Ann_7.Mary_1.Mary_7.Lee")
+  expect tab.texts(css(".program li")) != lives
+  tab.click("Put back 3 commas")
+  expect tab.texts(css(".program li")) == lives and tab.address() == "/?copy=21&view=film"
+}

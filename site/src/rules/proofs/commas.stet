@@ -102,3 +102,71 @@ proof fn ancestors_first_reaches(lineage: Lineage, from: [Comma], to: [Comma], m
 
   slips_settle_commas(lineage, reached, to, to.size)
 }
+
+proof fn undoing_retraces(
+  lineage: Lineage,
+  start: [Comma],
+  made: [Move],
+  backs: [Move],
+  undone: Int,
+) {
+  require start.size == lineage.count(), undoes_in_reverse(lineage, start, made, backs)
+  require 0 <= undone <= made.size
+  decreases undone
+  claim after_moves(lineage, after_moves(lineage, start, made), backs[..undone])
+    == after_moves(lineage, start, made[..made.size - undone])
+
+  if undone > 0 {
+    turn = made.size - undone
+    undoing_retraces(lineage, start, made, backs, undone - 1)
+    move_is_undone(lineage, after_moves(lineage, start, made[..turn]), made[turn])
+  }
+}
+
+proof fn move_is_undone(lineage: Lineage, commas: [Comma], move: Move) {
+  require commas.size == lineage.count(), 0 <= move.id < commas.size
+
+  spec back = Move { id: move.id, to: commas[move.id] }
+  claim after_move(lineage, after_move(lineage, commas, move), back) == commas
+}
+
+proof fn every_changed_slip_is_touched(
+  lineage: Lineage,
+  start: [Comma],
+  made: [Move],
+  backs: [Move],
+) {
+  require start.size == lineage.count(), puts_each_back(start, made, backs)
+
+  spec now = after_moves(lineage, start, made)
+  claim every id in 0..start.size {
+    if not touches(backs, id) { not has_changed_slip(lineage, now, start, id) }
+  } by {
+    moves_keep_slip(lineage, start, made, id)
+  }
+}
+
+// Whether a copy gets its old slip is settled at the turn when it's put back.
+proof fn put_back_settles_slip(
+  lineage: Lineage,
+  start: [Comma],
+  now: [Comma],
+  backs: [Move],
+  turn: Int,
+) {
+  require start.size == lineage.count(), now.size == lineage.count()
+  require puts_each_back(start, [], backs), 0 <= turn < backs.size
+  claim has_changed_slip(lineage, after_moves(lineage, now, backs), start, backs[turn].id)
+    != is_source_back(lineage, start, after_moves(lineage, now, backs[..turn]), backs[turn].id)
+
+  if turn < backs.size - 1 {
+    earlier = backs[..backs.size - 1]
+    put_back_settles_slip(lineage, start, now, earlier, turn)
+    move_keeps_slip(
+      lineage,
+      after_moves(lineage, now, earlier),
+      backs[backs.size - 1],
+      backs[turn].id,
+    )
+  }
+}
