@@ -69,12 +69,26 @@ pub fn Filter.count(self, fates: [Fate]) -> Int {
   fates.count(fate => @passes(fate))
 }
 
+// How many steps lead from one of `size` farms to another, going round. It's a full turn to itself.
+spec fn steps_round(from: Int, to: Int, size: Int) -> Int {
+  if from < to { to - from } else { to - from + size }
+}
+
 // The next farm after `id` that passes, going round to the first when there are no more.
 pub fn Filter.next_after(self, id: Int, fates: [Fate]) -> Int? {
   require 0 <= id < fates.size
   claim if result is some(found) { 0 <= found < fates.size and @passes(fates[found]) }
   claim if result is none {
     every other in 0..fates.size { not @passes(fates[other]) }
+  }
+
+  // It skips none that passes, so it offers them all before it comes back to one.
+  claim if result is some(found) {
+    every other in 0..fates.size {
+      if @passes(fates[other]) {
+        steps_round(id, found, fates.size) <= steps_round(id, other, fates.size)
+      }
+    }
   }
 
   for later in id + 1..fates.size {
@@ -95,11 +109,40 @@ table replaces(newer: Wish, older: Wish) -> Bool {
   _                | _                => newer == older
 }
 
+spec fn are_rivals(one: Wish, other: Wish) -> Bool {
+  (one is :reading(_) and other is :reading(_))
+    or (one is :rose_took_in(_) and other is :rose_took_in(_))
+}
+
 pub fn Filter.adding(self, wish: Wish) -> Filter {
+  claim every other: Wish {
+    result.wishes.has(other)
+      == (other == wish or (@wishes.has(other) and not are_rivals(wish, other)))
+  }
+
   Filter { wishes: @wishes.filter(older => not replaces(wish, older)) + [wish] }
 }
 
+// The number beside a choice or a guest. It heeds every wish that would still be on.
+pub fn Filter.count_with(self, wish: Wish, fates: [Fate]) -> Int {
+  claim result == fates.count(
+    fate => is_seen(wish, fate.comma, scenes(fate)) and every other in @wishes {
+      are_rivals(wish, other) or is_seen(other, fate.comma, scenes(fate))
+    }
+  )
+
+  @adding(wish).count(fates)
+}
+
 pub fn Filter.toggling(self, wish: Wish) -> Filter {
+  claim if @wishes.has(wish) {
+    every other: Wish {
+      result.wishes.has(other) == (other != wish and @wishes.has(other))
+    }
+  } else {
+    result == @adding(wish)
+  }
+
   if @wishes.has(wish) {
     Filter { wishes: @wishes.filter(other => other != wish) }
   } else {
@@ -111,4 +154,8 @@ pub fn Filter.toggling(self, wish: Wish) -> Filter {
 pub proof fn heirs_never_ask_for_a_room(fate: Fate, heir: Person) {
   require inherits(fate.comma, heir)
   claim not scenes(fate).has(:room_given(heir)) and not scenes(fate).has(:rose_takes_in(heir))
+}
+
+pub proof fn every_guest_of_rose_can_be_searched_for(fate: Fate, guest: Person) {
+  claim if scenes(fate).has(:rose_takes_in(guest)) { people.guests.has(guest) }
 }

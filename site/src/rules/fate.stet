@@ -32,7 +32,7 @@ pub type Fate {
   claim if @rescuer is some(rescuer) { inherits(@comma, rescuer) }
   claim is_left_out(@comma, @wanderer)
   claim if @lodger is some(lodger) { is_left_out(@comma, lodger) and lodger != @wanderer }
-  claim if @stranger is some(stranger) { not stranger.is_family }
+  claim if @stranger is some(stranger) { not stranger.is_family and people.guests.has(stranger) }
 
 // Each number is a chance in a hundred.
 data Temper { ventures: (Venture, Venture), thrift: Int, kindness: Int }

@@ -25,7 +25,8 @@ pub fn roll_call(people: [Person]) -> Text { people.map(person => person.called)
 
 expect roll_call([:mary, :ann_lee, :rose]) == "Mary and Ann Lee and Rose"
 
-const guests: List<Person> = [
+// Everyone whom the search offers.
+pub const guests: List<Person> = [
   :mary, :lee, :mary_ann, :ann_lee, :mary_ann_lee, :foundling, :soldier, :lacemaker, :clerk,
 ]
 

@@ -12,7 +12,7 @@ pub live passing = estate.fates.map(fate => @filter.passes(fate))
 pub live found = @filter.count(estate.fates)
 
 // How many farms there would be if this were asked for too.
-pub fn count_with(wish: Wish) -> Int { @filter.adding(wish).count(estate.fates) }
+pub fn count_with(wish: Wish) -> Int { @filter.count_with(wish, estate.fates) }
 
 pub fn toggle(wish: Wish) { @filter = @filter.toggling(wish) }
 

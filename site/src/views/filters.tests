@@ -96,3 +96,47 @@ test "asking for the impossible says so, and can be cleared" {
   expect found(tab) == "100,000" and tab.value("Whom Rose took in") == ""
   expect not tab.is_checked("Mary Ann, Lee and Rose")
 }
+
+test "the number beside each guest heeds the filters and a moved comma, and is what picking gives" {
+  set_time_limit(120s)
+  tab = open_still("/?moved=7.Ann")
+  tab.click("The pear tree survived")
+  tab.click("The great scheme paid")
+  tab.type("Whom Rose took in", "lee")
+  all = commas_after([Move { id: 6, to: :after_ann }])
+  counts = [people.Person.lee, :ann_lee, :mary_ann_lee].map(
+    guest => films_where(
+      all,
+      film => saves_the_tree(film) and film.has(:success) and film.has(:rose_takes_in(guest)),
+    )
+  )
+  expect tab.texts(css("[role=option] .count")) == counts
+  tab.click(css(".guest > span", text: "Ann Lee"))
+  expect found(tab) == counts[1]
+
+  // The other numbers heed the guest in turn.
+  expect tab.texts(css(".choice .count"))[3] == counts[1]
+}
+
+test "a second reading takes the place of the first, and lights as many farms as it said" {
+  set_time_limit(120s)
+  tab = open_still("/")
+  tab.click("The great scheme paid")
+  promised = tab.texts(css(".reading .choice .count"))
+  tab.click("Mary, Ann Lee and Rose")
+  expect tab.texts(css(".reading .choice .count")) == promised and found(tab) == promised[0]
+  tab.click("Mary Ann, Lee and Rose")
+  expect found(tab) == promised[1] and not tab.is_checked("Mary, Ann Lee and Rose")
+  expect tab.is_checked("Mary Ann, Lee and Rose") and tab.is_checked("The great scheme paid")
+}
+
+test "the farms that pass are offered in order, going round from the last copy" {
+  tab = open_still("/?copy=100000")
+  tab.click("The pear tree survived")
+  tab.click("Watch one")
+  for id, comma in commas_after([])[..12] {
+    if not saves_the_tree(story.scenes(fate_of(id, comma))) { continue }
+    expect tab.texts(css(".program h2")) == ["Forty years at farm No. {id + 1}"]
+    tab.click("Watch another")
+  }
+}
