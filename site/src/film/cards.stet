@@ -9,6 +9,49 @@ import ../rules/will { Comma }
 type Telling = first | second
 
 pub fn words(fate: Fate, scene: Scene) -> Text {
+  spec film = story.scenes(fate)
+
+  // The first card names the heirs, and the second sends away only those who are left out.
+  claim if scene == :reading {
+    result.ends_with("The farm goes to {roll_call(will.heirs(fate.comma))}.")
+  }
+
+  claim if scene == :parting { true_partings[Int(fate.comma)].has(result) }
+
+  // The last has the tree that the film left, and remembers just those who were given a room.
+  claim if scene == :finale {
+    result.starts_with(
+      if not film.has(:pear_lost) {
+        "Under the pear tree,"
+      } else if film.has(:replanting) {
+        "Beside a very young pear tree,"
+      } else {
+        "Beside the stump,"
+      }
+    )
+  }
+
+  claim if scene == :finale {
+    guests = story.ending(fate).guests
+    if guests.is_empty() {
+      result.ends_with("It says “to whoever knocks.”")
+    } else {
+      result.ends_with("She remembers {roll_call(guests)}, and uses no commas.")
+    }
+  }
+
+  // A scene that a filter looks for says what happened.
+  claim match scene {
+    :pear_saved(_) => result.ends_with("The pear tree stands.")
+    :pear_lost => result.ends_with("The pear tree is gone.")
+    :success => result.starts_with("The scheme pays!")
+    :failure => result.starts_with("The scheme fails.")
+    :room_given(guest) => result.starts_with("{fate.steward.called} gives {guest.called} a room")
+    :rose_takes_in(guest) => result.starts_with("Rose takes in {guest.called}.")
+    :turned_away => result.ends_with(" {fate.wanderer.called} is turned away.")
+    else => true
+  }
+
   telling = Telling.all[luck.below(fate.id, story.year(fate, scene) + 100, 2)]
   (steward, wanderer) = (fate.steward.called, fate.wanderer.called)
   match scene {
@@ -44,6 +87,21 @@ table parting(comma: Comma, telling: Telling) -> Str {
   :after_lee  | :first  => "Four people heard their names, and none of them was meant. They go down the lane."
   :after_lee  | :second => "“All of that is one woman?” It is. Four go down the lane, and Rose waves."
 }
+
+// A parting is true if it counts those who are left out, and doesn't open with an heir among them.
+fn is_true_parting(card: Str, comma: Comma) -> Bool {
+  leaving = will.left_out(comma)
+  subject = people.family.filter(who => card.starts_with(who.called)).max_by(who => who.called.size)
+  if subject is some(who) and not leaving.has(who) { return false }
+  card.contains("Three ") == (leaving.size == 3) and card.contains("Four ") == (leaving.size == 4)
+}
+
+// The build works out which partings suit each comma, which spares the prover a search of them.
+const true_partings: List<List<Text>> =
+  Comma.all.map(comma => partings.filter(card => is_true_parting(card, comma)))
+
+const partings: List<Text> =
+  Comma.all.flat_map(comma => Telling.all.map(telling => "{parting(comma, telling)}"))
 
 table scheme(venture: Venture) -> Str {
   :sheep     => "It is sheep."
@@ -199,7 +257,7 @@ table replanting(telling: Telling) -> Str {
 }
 
 fn finale(fate: Fate) -> Text {
-  ending = story.homestead_after(fate, story.scenes(fate))
+  ending = story.ending(fate)
   place = match ending.pear_tree {
     :standing => "Under the pear tree"
     :stump => "Beside the stump"

@@ -24,11 +24,7 @@ pub fn Stamps.new() -> Stamps { Stamps { drawn: Map() } }
 
 pub fn Stamps.paint(edit self, pen: Pen, fate: Fate, at: Vector, width: F64, sharpness: F64) {
   // The paddock and the grave are outside the disk.
-  ending = Homestead {
-    ..story.homestead_after(fate, story.scenes(fate)),
-    has_venture: false,
-    has_grave: false,
-  }
+  ending = Homestead { ..story.ending(fate), has_venture: false, has_grave: false }
 
   tint = tints.of_reading(fate.comma)
   if width * sharpness > F64(largest_stamp) { return draw(pen, ending, tint, at, width) }

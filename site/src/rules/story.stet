@@ -98,10 +98,27 @@ pub data Homestead {
   has_grave: Bool = false,
 }
 
+// Those whom these scenes give a room, in the order that they came.
+pub spec fn guests_in(played: [Scene]) -> [Person] {
+  played.flat_map(scene => match scene {
+    :room_given(guest) | :rose_takes_in(guest) => [guest]
+    else => []
+  })
+}
+
 pub fn homestead_after(fate: Fate, played: [Scene]) -> Homestead {
   // Nothing that happens in a story changes who inherited.
   claim every person: Person {
     result.heirs.has(person) == will.inherits(fate.comma, person)
+  }
+
+  claim result.guests == guests_in(played)
+
+  // The tree is as the last scene about it left it.
+  claim result.pear_tree == match played.filter(scene => scene is :pear_lost | :replanting).last() {
+    none => PearTree.standing
+    some(:pear_lost) => :stump
+    else => :sapling
   }
 
   var homestead = Homestead { heirs: will.heirs(fate.comma) }
@@ -118,4 +135,18 @@ pub fn homestead_after(fate: Fate, played: [Scene]) -> Homestead {
   }
 
   homestead
+}
+
+// The farm in 1928, as its cameo shows it and its last card tells of it.
+pub fn ending(fate: Fate) -> Homestead {
+  spec film = scenes(fate)
+  claim every person: Person {
+    result.heirs.has(person) == will.inherits(fate.comma, person)
+  }
+
+  claim result.guests == guests_in(film)
+  claim (result.pear_tree == :standing) == not film.has(:pear_lost)
+  claim (result.pear_tree == :sapling) == film.has(:replanting)
+
+  homestead_after(fate, scenes(fate))
 }
