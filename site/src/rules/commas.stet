@@ -33,6 +33,8 @@ fn slipped(comma: Comma, slip: Slip) -> Comma {
 
 // The commas as the clerks left them.
 pub fn as_copied(lineage: Lineage, seed: Int) -> List<Comma> {
+  claim result.size == lineage.count()
+
   var commas: List<Comma> = [:after_lee]
   for id in 1..lineage.count() {
     slip: Slip = match luck.below(id, seed, 2 * copies_for_each_slip) {

@@ -2,13 +2,16 @@
 import ./commas { Move }
 import ./will { Comma }
 
-pub fn write_moves(moves: [Move]) -> Text {
-  moves.map(move => "{move.id + 1}.{move.to.follows}").join("_")
-}
+pub fn write_id(id: Int) -> Text { "{id + 1}" }
+
+pub fn write_moves(moves: [Move]) -> Text { moves.map(write_move).join("_") }
+
+fn write_move(move: Move) -> Text { "{write_id(move.id)}.{move.to.follows}" }
 
 // Returns none unless the text is the number of one of `count` copies.
 pub fn read_id(text: Str, count: Int) -> Int? {
   claim if result is some(id) { 0 <= id < count }
+  claim never panics
 
   number = try text.to_int()
   if 1 <= number <= count { number - 1 } else { none }
@@ -17,6 +20,7 @@ pub fn read_id(text: Str, count: Int) -> Int? {
 // Anyone can type an address, so whatever can't be read is left out.
 pub fn read_moves(text: Str, count: Int) -> List<Move> {
   claim every move in result { 0 <= move.id < count }
+  claim never panics
 
   text.split('_').list().filter_map(written => read_move(written, count))
 }
@@ -27,6 +31,35 @@ fn read_move(text: Str, count: Int) -> Move? {
     id: try read_id(number, count),
     to: try Comma.all.first_where(comma => comma.follows == word),
   }
+}
+
+pub proof fn a_number_reads_back(id: Int, count: Int) {
+  require 0 <= id < count
+  claim read_id(write_id(id), count) == id
+}
+
+pub proof fn moves_read_back(moves: [Move], count: Int) {
+  require every move in moves { 0 <= move.id < count }
+  claim read_moves(write_moves(moves), count) == moves
+
+  prove every move in moves {
+    read_move(write_move(move), count) == move and not write_move(move).has('_')
+  } by {
+    a_move_reads_back(move, count)
+  }
+
+  if not moves.is_empty() {
+    prove write_moves(moves).split('_').list().size == moves.size
+    prove every turn, move in moves {
+      write_moves(moves).split('_').list()[turn] == write_move(move)
+    }
+  }
+}
+
+proof fn a_move_reads_back(move: Move, count: Int) {
+  require 0 <= move.id < count <= Int.max_value()
+  claim read_move(write_move(move), count) == move
+  claim not write_move(move).has('_')
 }
 
 test "moves read back as they were written" (steps: List<(u8, Comma)>) {

@@ -24,8 +24,8 @@ task write {
 
   shown = if screening.is_watching { "film" } else { "orchard" }
   if @moved.is_empty() {
-    router.replace("?copy={estate.chosen + 1}&view={shown}")
+    router.replace("?copy={link.write_id(estate.chosen)}&view={shown}")
   } else {
-    router.replace("?copy={estate.chosen + 1}&view={shown}&moved={@moved}")
+    router.replace("?copy={link.write_id(estate.chosen)}&view={shown}&moved={@moved}")
   }
 }
