@@ -73,6 +73,19 @@ test "only the farms that pass stay lit" {
   expect List.filled_by(7, id => reading_shown(tab, id) != "dark") == wanted
 }
 
+test "with two filters on, a farm is lit only if it passes both, even after a move" {
+  set_time_limit(120s)
+  tab = open_still("/?copy=1")
+  tab.click("The pear tree survived")
+  tab.click("The great scheme paid")
+  tab.press_in("The comma", "left")
+  films = List.filled_by(8, id => story.scenes(fate_of(id, :after_ann)))
+  kinds = films.map(film => (saves_the_tree(film), film.has(:success)))
+  expect kinds.has((true, true)) and kinds.has((true, false)) and kinds.has((false, true))
+  expect List.filled_by(8, id => reading_shown(tab, id) != "dark")
+    == kinds.map(kind => kind == (true, true))
+}
+
 test "a search finds whom Rose takes in, and editing it lets the guest go" {
   set_time_limit(120s)
   tab = open_still("/")
