@@ -37,6 +37,20 @@ test "a drag that's interrupted puts the comma back" {
   expect sentence(tab) == "Mary Ann Lee, and Rose"
 }
 
+test "a drag that's called off keeps an earlier move, and the arrows stop at each end" {
+  tab = open_still("/?moved=7.Ann")
+  tab.point_at("The comma", 20.0, 30.0)
+  tab.pointer_down()
+  expect sentence(tab) == "Mary, Ann Lee and Rose"
+  tab.press("escape")
+  tab.pointer_up()
+  expect sentence(tab) == "Mary Ann, Lee and Rose"
+  for _ in 0..2 { tab.press_in("The comma", "right") }
+  expect sentence(tab) == "Mary Ann Lee, and Rose"
+  for _ in 0..3 { tab.press_in("The comma", "left") }
+  expect sentence(tab) == "Mary, Ann Lee and Rose"
+}
+
 // Copy 6 is the foot of the middle tree in the third row. Behind it are 12 and 20, and beside it
 // is 7.
 test "lamps change in a copy and its descendants alone, and change back" {
@@ -63,6 +77,26 @@ test "a change reaches the nearer lamps first" {
   expect reading_shown(tab, 20) == "silver"
   wait(2s)
   expect reading_shown(tab, 20) == "amber"
+}
+
+test "moves that are made while a ripple is still running all show in the end" {
+  set_time_limit(120s)
+  tab = open_still("/")
+  tab.set_reduced_motion(false)
+  tab.set_frame_rate(5)
+  tab.press_in("The comma", "left")
+  wait(400ms)
+  tab.click("Copy No. 3")
+  tab.press_in("The comma", "left")
+  wait(3s)
+  expect [0, 2, 6, 20].map(id => reading_shown(tab, id)) == ["silver", "blue", "amber", "amber"]
+}
+
+test "each bead tells how its own copy reads" {
+  tab = open_still("/?copy=21&moved=7.Ann_21.Mary")
+  expect tab.attribute("Copy No. 3", "data-tip") == "No. 3: “Mary Ann Lee, and Rose”"
+  expect tab.attribute("Copy No. 13", "data-tip") == "No. 13: “Mary Ann, Lee and Rose”"
+  expect tab.attribute("Copy No. 21", "data-tip") == "No. 21: “Mary, Ann Lee and Rose”"
 }
 
 test "a click puts a copy on the desk, and a bead leads back to its source" {

@@ -13,13 +13,23 @@ const fade_frames = 5.0
 // is how fully its card covers it. Both run from 0 to 1.
 pub data Instant { scene: Int, action: F64, card: F64 }
 
-pub fn last_frame(scene_count: Int) -> Int { opening_frames + scene_count * scene_frames }
+pub fn last_frame(scene_count: Int) -> Int {
+  // A film ends only when its last scene has had its full turn.
+  claim result == card_frame(scene_count)
+
+  opening_frames + scene_count * scene_frames
+}
 
 pub fn card_frame(scene: Int) -> Int { opening_frames + scene * scene_frames }
 
 pub fn instant(frame: Int, scene_count: Int) -> Instant {
   require scene_count > 0
   claim 0 <= result.scene < scene_count
+
+  // Each scene has its turn, so a film shows all that the filters count.
+  claim every turn in 0..scene_count {
+    if card_frame(turn) <= frame < card_frame(turn + 1) { result.scene == turn }
+  }
 
   scene = ((frame - opening_frames) / scene_frames).clamp(0, scene_count - 1)
   since = F64(frame - card_frame(scene))

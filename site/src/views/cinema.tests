@@ -1,5 +1,6 @@
 import test_tabs { BrowserTab, css, wait }
 import ../driving { canvas, click_farm, open_still }
+import ../rules/fate { fate_of }
 
 with test_tabs
 
@@ -23,6 +24,27 @@ test "a film plays its cards in turn, and waits while it's paused" {
   tab.click("Pause")
   wait(20s)
   expect tab.texts(css(".title-card p")) == [program(tab)[1]]
+}
+
+test "every card in another farm's program is the one that its film shows" {
+  set_time_limit(120s)
+  tab = open_still("/?copy=21&view=film&moved=13.Mary")
+  tab.click("Pause")
+  fate = fate_of(20, :after_mary)
+  expect program(tab) == story.scenes(fate).map(scene => cards.words(fate, scene))
+  for index, card in program(tab) {
+    tab.click(css("#scene-{index} button"))
+    expect tab.texts(css(".title-card p")) == [card]
+  }
+}
+
+test "a bead that's pressed during a film goes to its farm, and plays it from the start" {
+  tab = open_film()
+  tab.press_in("The forty years", "end")
+  tab.click("Copy No. 3")
+  wait(4s)
+  expect tab.texts(css(".program h2")) == ["Forty years at farm No. 3"]
+  expect tab.texts(css(".title-card p")) == [program(tab)[0]]
 }
 
 test "a film stops at its end, and can be played again" {
