@@ -122,8 +122,9 @@ pub fn moves_between(lineage: Lineage, from: [Comma], to: [Comma]) -> List<Move>
 
   var moves = List<Move>()
   for id, source in lineage.sources {
-    invariant every move in moves { 0 <= move.id < id and move.to == to[move.id] }
+    // In this order, no move disturbs a comma that an earlier one has placed.
     invariant is_ancestors_first(lineage, moves)
+    invariant every move in moves { 0 <= move.id < id and move.to == to[move.id] }
     invariant every done in 0..id {
       touches(moves, done) or not has_changed_slip(lineage, from, to, done)
     }
@@ -195,7 +196,6 @@ pub proof fn putting_back_ancestors_first_restores(
   spec now = after_moves(lineage, start, made)
   claim after_moves(lineage, now, backs) == start
 
-  every_changed_slip_is_touched(lineage, start, made, backs)
   ancestors_first_reaches(lineage, now, start, backs)
 }
 
@@ -221,7 +221,6 @@ pub proof fn putting_back_restores_just_when(
   }
 
   end = after_moves(lineage, now, backs)
-  every_changed_slip_is_touched(lineage, start, made, backs)
   prove every turn, back in backs {
     has_changed_slip(lineage, end, start, back.id)
       != is_source_back(lineage, start, after_moves(lineage, now, backs[..turn]), back.id)

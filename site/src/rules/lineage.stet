@@ -46,12 +46,10 @@ pub fn Lineage.descendant_counts(self) -> List<Int> {
   }
 
   var counts = List.filled(@count(), 0)
-  prove every ancestor in 0..@count() { @gathered(ancestor, @count()) == 1 } by {
-    gathers_only_itself(self, ancestor)
-  }
+  prove every ancestor in 0..@count() { @gathered(ancestor, @count()) == 1 }
 
   for id in reverse 1..@count() {
-    invariant counts.size == @count()
+    // Each count covers the copies that have been joined to it so far.
     invariant every ancestor in 0..@count() { counts[ancestor] + 1 == @gathered(ancestor, id) }
 
     counts[@sources[id]] += counts[id] + 1

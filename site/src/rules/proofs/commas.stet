@@ -16,11 +16,6 @@ spec fn changed_slips(lineage: Lineage, from: [Comma], to: [Comma]) -> Int {
   range_list(0, lineage.count()).count(id => has_changed_slip(lineage, from, to, id))
 }
 
-proof fn move_keeps_slip(lineage: Lineage, commas: [Comma], move: Move, id: Int) {
-  require commas.size == lineage.count(), id != move.id
-  claim slip_of(lineage, after_move(lineage, commas, move), id) == slip_of(lineage, commas, id)
-}
-
 proof fn moves_keep_slip(lineage: Lineage, commas: [Comma], moves: [Move], id: Int) {
   require commas.size == lineage.count(), not touches(moves, id)
   claim slip_of(lineage, after_moves(lineage, commas, moves), id) == slip_of(lineage, commas, id)
@@ -28,7 +23,6 @@ proof fn moves_keep_slip(lineage: Lineage, commas: [Comma], moves: [Move], id: I
   if moves.last() is some(last) {
     earlier = moves[..moves.size - 1]
     moves_keep_slip(lineage, commas, earlier, id)
-    move_keeps_slip(lineage, after_moves(lineage, commas, earlier), last, id)
   }
 }
 
@@ -43,8 +37,6 @@ proof fn each_move_changes_one_slip(lineage: Lineage, from: [Comma], moves: [Mov
     each_move_changes_one_slip(lineage, from, earlier)
     prove every id in 0..lineage.count() {
       if id != last.id { slip_of(lineage, after, id) == slip_of(lineage, before, id) }
-    } by {
-      move_keeps_slip(lineage, before, last, id)
     }
 
     count_differs_at(
@@ -116,34 +108,7 @@ proof fn undoing_retraces(
   claim after_moves(lineage, after_moves(lineage, start, made), backs[..undone])
     == after_moves(lineage, start, made[..made.size - undone])
 
-  if undone > 0 {
-    turn = made.size - undone
-    undoing_retraces(lineage, start, made, backs, undone - 1)
-    move_is_undone(lineage, after_moves(lineage, start, made[..turn]), made[turn])
-  }
-}
-
-proof fn move_is_undone(lineage: Lineage, commas: [Comma], move: Move) {
-  require commas.size == lineage.count(), 0 <= move.id < commas.size
-
-  spec back = Move { id: move.id, to: commas[move.id] }
-  claim after_move(lineage, after_move(lineage, commas, move), back) == commas
-}
-
-proof fn every_changed_slip_is_touched(
-  lineage: Lineage,
-  start: [Comma],
-  made: [Move],
-  backs: [Move],
-) {
-  require start.size == lineage.count(), puts_each_back(start, made, backs)
-
-  spec now = after_moves(lineage, start, made)
-  claim every id in 0..start.size {
-    if not touches(backs, id) { not has_changed_slip(lineage, now, start, id) }
-  } by {
-    moves_keep_slip(lineage, start, made, id)
-  }
+  if undone > 0 { undoing_retraces(lineage, start, made, backs, undone - 1) }
 }
 
 // Whether a copy gets its old slip is settled at the turn when it's put back.
@@ -162,11 +127,5 @@ proof fn put_back_settles_slip(
   if turn < backs.size - 1 {
     earlier = backs[..backs.size - 1]
     put_back_settles_slip(lineage, start, now, earlier, turn)
-    move_keeps_slip(
-      lineage,
-      after_moves(lineage, now, earlier),
-      backs[backs.size - 1],
-      backs[turn].id,
-    )
   }
 }

@@ -19,15 +19,6 @@ spec fn Lineage.gathered(self, ancestor: Int, joined: Int) -> Int {
   @gathered_among(@count(), ancestor, joined)
 }
 
-proof fn gathers_only_itself(lineage: Lineage, ancestor: Int) {
-  require 0 <= ancestor < lineage.count()
-  claim lineage.gathered(ancestor, lineage.count()) == 1
-
-  prove every size in 0..=lineage.count() {
-    lineage.gathered_among(size, ancestor, lineage.count()) == Int(ancestor < size)
-  }
-}
-
 proof fn joining_adds_one_way(lineage: Lineage, id: Int, ancestor: Int, branch: Int) {
   require 0 < branch < lineage.count(), 0 <= id < lineage.count()
   decreases id
