@@ -21,12 +21,18 @@ It's written in Stet, whose pages are experimental, and has been tried only in C
 
 | Rule | Proved | Only tested |
 |-|-|-|
-| The heirs follow the sentence as punctuated. | The heirs are exactly the people whose names are left when the sentence is cut at its comma and its “and”. Rose is always one. No scene changes who inherited, or has an heir given a room as a guest. | That the desk, the cards, the specks and the lamps show those heirs. |
-| Moving a comma changes only that copy and its descendants. | A move changes the comma in that copy and in every descendant, and in no other. A farm's fate is worked out from nothing but its number and its comma. | That a drag, a key or an address makes the move that was meant. |
-| Moving it back restores the same lives. | A move followed by the move back leaves every comma as it was, and so every fate. | *Put back*, and that the page then shows the same film. |
-| Filters count the very stories that you can watch. | A farm passes a filter just when its list of scenes shows what was asked for, or for a reading, when it has that comma. The count is the number of such farms. The search for the next farm finds one that passes, whenever there is one. | That the page shows those counts, and that the film's cards and pictures tell that list of scenes. |
+| The heirs follow the sentence as punctuated. | The heirs are exactly the people whose names are left when the sentence is cut at its comma and its “and”. Rose is always one. No scene changes who inherited, or has an heir given a room as a guest. The first card names the heirs. The second counts those left out, and never opens with an heir's name. | That the desk, the specks, the lamps and the puppets show those heirs. Joining names with “and”, and whom the rest of the cards name. |
+| Moving a comma changes only that copy and its descendants. | A move changes the comma in that copy and in every descendant, and in no other. A farm's fate is worked out from nothing but its number and its comma. A copy's count of descendants is exact, and its ancestry is just itself and the copies that it descends from, in order. | That a drag or a key makes the move that was meant, and that the desk shows that count and those beads. |
+| Moving it back restores the same lives. | A move followed by the move back leaves every comma as it was, and so every fate. So does taking back several, in the orders below. The number for *Put back* is the fewest moves that lead from the clerks' commas to yours, and is zero just when they're the same. | That *Put back* shows that number and restores every comma, and that the page then shows the same film. |
+| Filters count the very stories that you can watch. | A farm passes a filter just when its list of scenes shows what was asked for, or for a reading, when it has that comma. The count is the number of such farms. The number for a choice or a guest heeds every filter that's on, except a reading or a guest that it would replace. The next farm is the first one on that passes, going round, whenever there is one. Everyone whom Rose takes in is on the search's list. | That the page shows those numbers, lights those farms and goes to that one. Matching what's typed to a guest. |
+| A film tells its list of scenes. | Each scene has its turn before the film ends. The cards for the scheme's outcome, the pear tree's, a room given and a turning away say that it happened. The last card has the tree, the stump or the sapling that the scenes left, and remembers just those who were given a room. | The rest of the cards' words, that each card is shown, and that the pictures and the cameo agree with them. |
+| An address shows the same lives to whoever opens it. | Its copy's number and its moves read back as they were written, and making those moves rebuilds every comma. No text makes the reader panic, or gives a copy that doesn't exist. | That the page writes the address and makes its moves. That every copy's source, first comma and three lives are still the ones that were published. |
 
-The rules are in site/src/rules, which has no vars or views. The orchard's layout, the camera and the film's timing are only tested. The piano's notes are tested, but nobody has listened to it.
+The proofs are about the plain functions in site/src/rules, film/cards.stet and film/reel.stet. They stop where the page's vars and views call those functions, so what's passed in and what's drawn is only tested, on a few farms. Apart from the address's reader, they say nothing about a call that panics. Where the compiler can't show that the page passes a real copy's number, or a comma for every copy, that's checked at run time.
+
+The orchard's layout, the camera and the timing within a scene are only tested. No test looks at the weather or at the puppets' costumes. The piano's notes are tested, but nobody has listened to it.
+
+**Reshaping a tree changes who descends from whom,** since the sources come out of the layout's floating-point sums. site/src/sent_addresses.tests has fingerprints of all 100,000 sources and commas and all 300,000 lives, and fails if a change would give a sent address another meaning. It leaves the cards' wording free.
 
 ### Taking back several moves
 
@@ -36,7 +42,7 @@ A move carries every descendant's comma along, so the order can matter. This muc
 - **Ancestors first** always does too, if each moved comma goes to where it began. Copies that don't descend from one another can be taken in either order.
 - **In any other order,** putting each moved comma once where it began restores them all just when each is put back while the comma of the copy that it was made from is where *it* began.
 
-For instance, move No. 21 and then its ancestor No. 7 to after Ann, which carries 21 on to after Mary. Put 21 back after Lee and then 7, and 21 is carried to after Mary again. The page still offers to *Put back 1 comma*, and that button restores everything after any moves.
+For instance, move No. 21 and then its ancestor No. 7 to after Ann, which carries 21 on to after Mary. Put 21 back after Lee and then 7, and 21 is carried to after Mary again. The page then offers to *Put back 1 comma*. That button needs no order, since it goes straight back to the clerks' commas.
 
 ## Where the brief was silent
 
@@ -50,7 +56,7 @@ For instance, move No. 21 and then its ancestor No. 7 to after Ann, which carrie
 
 | In site/src | What's there |
 |-|-|
-| rules/ | The will, the lineage of copies, each farm's fate and scenes, and the filters |
+| rules/ | The will, the lineage of copies, each farm's fate and scenes, and the filters. Its proofs/ has the lemmas |
 | orchard/ | Where each copy hangs, the camera, and the painting of branches, specks and cameos |
 | film/ | The title cards, the staging, the puppets and scenery, the projector and the score |
 | state/ | The page's vars, and what changes them |
