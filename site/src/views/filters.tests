@@ -99,6 +99,14 @@ test "a search finds whom Rose takes in, and editing it lets the guest go" {
   expect tab.count(role(:option)) == 0 and found(tab) == "100,000"
 }
 
+test "a search for “the soldier” finds him, and so does one that's typed as the field suggests" {
+  tab = open_still("/")
+  tab.type("Whom Rose took in", "the soldier")
+  expect tab.texts(css(".guest > span")) == ["a soldier"]
+  tab.type("Whom Rose took in", "A foundling?")
+  expect tab.texts(css(".guest > span")) == ["a foundling"]
+}
+
 test "asking for the impossible says so, and can be cleared" {
   tab = open_still("/")
   tab.type("Whom Rose took in", "fiddle")
