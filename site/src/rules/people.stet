@@ -1,3 +1,5 @@
+import unicode
+
 // Everyone who has a part in the films. The first six are the family, and the rest come up the
 // lane.
 pub table Person | called: Str       | is_family: Bool | about: Str {
@@ -32,12 +34,28 @@ pub const guests: List<Person> = [
 
 // Those whom Rose might take in, found by name or by description. A name comes before any longer
 // one that contains it, so that typing "Lee" and pressing Enter means Lee.
-pub fn guests_matching(words: Str) -> List<Person> {
-  wanted = words.lower_ascii()
+pub fn guests_matching(typed: Str) -> List<Person> {
+  wanted = keywords(typed)
   guests.filter(guest => {
     description = "{guest.called} {guest.about}".lower_ascii()
-    wanted.words().all(word => description.contains(word))
+    wanted.all(word => description.contains(word))
   })
+}
+
+// Leaves out punctuation and articles. The last word always stays, since "An" may be half of "Ann".
+fn keywords(typed: Str) -> List<Text> {
+  var plain = ""
+  for char in typed.lower_ascii().chars {
+    plain.push_char(if unicode.is_word_char(char) { char } else { ' ' })
+  }
+
+  words = plain.words().list()
+  var kept = List<Text>()
+  for index, word in words {
+    if index == words.size - 1 or word is not "a" | "an" | "the" { kept.push(word) }
+  }
+
+  kept
 }
 
 expect guests.all(guest => guests_matching(guest.called).first() == guest)
