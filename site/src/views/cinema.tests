@@ -1,5 +1,5 @@
 import test_tabs { BrowserTab, css, wait }
-import ../driving { canvas, click_farm, open_still }
+import ../driving { canvas, click_farm, open_still, reading_shown }
 import ../rules/fate { fate_of }
 
 with test_tabs
@@ -12,6 +12,11 @@ fn open_film() -> BrowserTab {
 }
 
 fn program(tab: BrowserTab) -> List<Text> { tab.texts(css(".program li span")) }
+
+// These are the feet of the lowest, the leftmost and the rightmost trees.
+fn shows_whole_orchard(tab: BrowserTab) -> Bool {
+  [0, 16, 24].all(id => reading_shown(tab, id) != "dark")
+}
 
 test "a film plays its cards in turn, and waits while it's paused" {
   tab = open_film()
@@ -116,6 +121,16 @@ test "a flight to a film can be called off halfway" {
   tab.press("escape")
   wait(8s)
   expect not tab.is_visible(css(".title-card")) and tab.is_enabled("Zoom out")
+}
+
+test "a flight that's called off at once doesn't leave half the orchard off the screen" {
+  tab = open_still("/?copy=99000")
+  tab.set_reduced_motion(false)
+  tab.set_frame_rate(4)
+  tab.click("Watch its forty years")
+  tab.press("escape")
+  wait(2s)
+  expect tab.is_disabled("Show all") and shows_whole_orchard(tab)
 }
 
 test "the program scrolls to the scene that's playing" {
