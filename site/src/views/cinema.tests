@@ -133,6 +133,23 @@ test "a flight that's called off at once doesn't leave half the orchard off the 
   expect tab.is_disabled("Show all") and shows_whole_orchard(tab)
 }
 
+test "however and whenever a flight is called off, the whole orchard is at most a press away" {
+  set_time_limit(240s)
+  tab = open_still(each("/?copy=1", "/?copy=99000"))
+  tab.set_frame_rate(4)
+  for delay in [0ms, 500ms, 1500ms] {
+    for key in ["escape", "0"] {
+      tab.set_reduced_motion(false)
+      tab.click("Watch its forty years")
+      wait(delay)
+      tab.set_reduced_motion(true)
+      tab.press_in(canvas(), key)
+      if tab.is_enabled("Show all") { tab.click("Show all") }
+      expect shows_whole_orchard(tab)
+    }
+  }
+}
+
 test "the program scrolls to the scene that's playing" {
   tab = open_film()
   tab.press_in("The forty years", "end")
