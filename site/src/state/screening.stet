@@ -51,10 +51,8 @@ pub fn leave() {
   if not @is_watching { return }
   @is_watching = false
   close_up = Camera.close_up(viewpoint.camera.frame, @farm)
-  viewpoint.fly_to(
-    Camera { ..close_up, scale: min(lane * close_up.scale, viewpoint.camera.scale) },
-    0.8,
-  )
+  zoom = min(lane, viewpoint.camera.closeness())
+  viewpoint.fly_to(close_up.steered(close_up.frame / 2.0, Vector {}, zoom), 0.8)
 }
 
 // Puts another copy on the desk. During a film, that means going to its farm.
