@@ -53,3 +53,8 @@ test "the same lives come back with the ancestor put back first, or with all put
   tab.click("Put back 3 commas")
   expect tab.texts(css(".program li")) == lives and tab.address() == "/?copy=21&view=film"
 }
+
+test "an address with two moves tells of the lamps that both changed" {
+  tab = open_still("/?moved=7.Ann_21.Mary")
+  expect tab.texts(css(".news")) == ["The lamps changed in 36,000 houses."]
+}
