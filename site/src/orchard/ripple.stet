@@ -10,6 +10,8 @@ const flare_time = 0.3
 pub type Ripple { before: List<Comma>, nearest: F64, furthest: F64, pub readonly lamp_count: Int }
 
 pub fn Ripple.new(plots: [Plot], take before: List<Comma>, after: [Comma]) -> Ripple {
+  claim result.lamp_count == range_list(0, plots.size).count(id => before.get(id) != after.get(id))
+
   var reaches = List<F64>()
   for id, plot in plots {
     if before[id] != after[id] { reaches.push(plot.reach) }

@@ -1,5 +1,8 @@
 import test_tabs { css }
 import ../driving { click_farm, open_still }
+import ../orchard/planting
+import ../rules/commas { Move }
+import ../rules/will { Comma }
 
 with test_tabs
 
@@ -57,4 +60,20 @@ test "the same lives come back with the ancestor put back first, or with all put
 test "an address with two moves tells of the lamps that both changed" {
   tab = open_still("/?moved=7.Ann_21.Mary")
   expect tab.texts(css(".news")) == ["The lamps changed in 36,000 houses."]
+}
+
+// The second move is in the first's own copy, its ancestor, its descendant or its cousin.
+test "an address tells of just the houses that aren't as the clerks left them" {
+  set_time_limit(120s)
+  lineage = planting.plant().lineage
+  before = commas.as_copied(lineage, estate.clerks_seed)
+  first = Move { id: 6, to: :after_ann }
+  tab = open_still("/")
+  for second in [6, 2, 20, 7].flat_map(id => Comma.all.map(to => Move { id, to })) {
+    after = commas.moved(lineage, commas.moved(lineage, before, first), second)
+    changed = List.filled_by(before.size, id => id).count(id => before[id] != after[id])
+    news = if changed == 0 { "" } else { "The lamps changed in {changed.with_commas()} houses." }
+    tab.visit("/?moved={link.write_moves([first, second])}")
+    expect tab.texts(css(".news")).join("") == news
+  }
 }
