@@ -94,6 +94,20 @@ pub fn moved(lineage: Lineage, commas: [Comma], move: Move) -> List<Comma> {
   List.filled_by(commas.size, id => if line[id] { slipped(commas[id], slip) } else { commas[id] })
 }
 
+pub fn moved_in_turn(lineage: Lineage, commas: [Comma], moves: [Move]) -> List<Comma> {
+  require commas.size == lineage.count(), moves.all(move => 0 <= move.id < commas.size)
+  claim result == after_moves(lineage, commas, moves)
+
+  var now: List<Comma> = copy commas
+  for turn, move in moves {
+    invariant now == after_moves(lineage, commas, moves[..turn])
+
+    now = moved(lineage, now, move)
+  }
+
+  now
+}
+
 pub proof fn moving_back_restores(lineage: Lineage, commas: [Comma], move: Move) {
   require commas.size == lineage.count(), 0 <= move.id < commas.size
 

@@ -11,8 +11,7 @@ live moved = link.write_moves(estate.moves)
 // Opens what the address names, and from then on keeps it up to date.
 pub fn follow() {
   count = estate.commas.size
-  for move in link.read_moves(router.query("moved") else "", count) { estate.move_comma(move) }
-
+  estate.move_commas(link.read_moves(router.query("moved") else "", count))
   if link.read_id(router.query("copy") else "", count) is some(id) { estate.choose(id) }
   if router.query("view") == "film" { screening.watch(estate.chosen) }
   @has_been_read = true

@@ -40,6 +40,12 @@ pub fn move_comma(move: Move) {
   }
 }
 
+// Several moves are shown and counted as one change.
+pub fn move_commas(made: [Move]) {
+  after = punctuation.moved_in_turn(@orchard.lineage, @commas, made)
+  if after != @commas { change_to(after) }
+}
+
 pub fn put_all_back() { change_to(@as_copied) }
 
 fn change_to(take after: List<Comma>) {
