@@ -51,6 +51,12 @@ test "a drag that's called off keeps an earlier move, and the arrows stop at eac
   expect sentence(tab) == "Mary, Ann Lee and Rose"
 }
 
+test "the browser's shortcut for Back doesn't move the comma" {
+  tab = open_still("/")
+  tab.press_in("The comma", "meta+left")
+  expect sentence(tab) == "Mary Ann Lee, and Rose"
+}
+
 // Copy 6 is the foot of the middle tree in the third row. Behind it are 12 and 20, and beside it
 // is 7.
 test "lamps change in a copy and its descendants alone, and change back" {
