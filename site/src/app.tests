@@ -57,6 +57,20 @@ test "the browser's shortcut for Back doesn't move the comma" {
   expect sentence(tab) == "Mary Ann Lee, and Rose"
 }
 
+test "neither the comma nor the canvas takes a shortcut for one of its own keys" {
+  set_time_limit(120s)
+  address = "/?copy=7&view=orchard&moved=7.Ann"
+  tab = open_still(address)
+  for control in ["The comma", canvas()] {
+    for held in ["alt", "ctrl", "meta"] {
+      for key in ["left", "right", "up", "down", "home", "end", "enter", "="] {
+        tab.press_in(control, "{held}+{key}")
+        expect tab.address() == address and tab.is_disabled("Zoom out")
+      }
+    }
+  }
+}
+
 // Copy 6 is the foot of the middle tree in the third row. Behind it are 12 and 20, and beside it
 // is 7.
 test "lamps change in a copy and its descendants alone, and change back" {
