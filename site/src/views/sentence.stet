@@ -34,6 +34,7 @@ pub view Sentence(comma: Comma, on.move: Comma) {
   }
 
   fn press(event: KeyEvent) {
+    if event.alt or event.ctrl or event.meta { return }
     match event.key {
       "ArrowLeft" | "ArrowDown" => on.move(Comma.all.get(Int(comma) - 1) else comma)
       "ArrowRight" | "ArrowUp" => on.move(Comma.all.get(Int(comma) + 1) else comma)

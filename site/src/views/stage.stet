@@ -32,6 +32,7 @@ fn tap(event: PointerEvent) {
 
 // The keyboard has no pointer, so Enter chooses the farm that's nearest to the middle of the frame.
 fn press(event: KeyEvent) {
+  if event.alt or event.ctrl or event.meta { return }
   camera = viewpoint.camera
   if event.key == "Enter" {
     return screening.turn_to(estate.orchard.nearest_to(camera.middle))
