@@ -1,5 +1,5 @@
 import test_tabs { BrowserTab, css, wait }
-import ../driving { canvas, click_farm, open_still, reading_shown }
+import ../driving { canvas, click_farm, farm_pixel, open_still, reading_shown }
 import ../rules/fate { fate_of }
 
 with test_tabs
@@ -12,6 +12,12 @@ fn open_film() -> BrowserTab {
 }
 
 fn program(tab: BrowserTab) -> List<Text> { tab.texts(css(".program li span")) }
+
+fn double_click_farm(tab: BrowserTab, id: Int) {
+  pixel = farm_pixel(tab, id)
+  tab.point_at(canvas(), pixel.x, pixel.y)
+  tab.double_click(canvas())
+}
 
 // These are the feet of the lowest, the leftmost and the rightmost trees.
 fn shows_whole_orchard(tab: BrowserTab) -> Bool {
@@ -110,6 +116,12 @@ test "a second click on a farm starts its film, and Escape leaves it" {
   expect tab.texts(css(".program h2")) == ["Forty years at farm No. 21"]
   tab.press("escape")
   expect not tab.is_visible("Pause")
+}
+
+test "a double click on the chosen farm plays its film, even with reduced motion" {
+  tab = open_still("/")
+  double_click_farm(tab, 6)
+  expect tab.is_visible("Pause")
 }
 
 test "a flight to a film can be called off halfway" {
