@@ -124,6 +124,24 @@ test "a double click on the chosen farm plays its film, even with reduced motion
   expect tab.is_visible("Pause")
 }
 
+test "a double click plays any farm's film, with or without a flight, and a later click pauses it" {
+  set_time_limit(120s)
+  tab = open_still("/")
+  for is_reduced in [true, false] {
+    for id in [6, 20] {
+      tab.visit("/")
+      tab.set_frame_rate(2)
+      wait(4s)
+      tab.set_reduced_motion(is_reduced)
+      double_click_farm(tab, id)
+      wait(4s)
+      expect tab.address() == "/?copy={id + 1}&view=film" and tab.is_visible("Pause")
+      tab.click(canvas())
+      expect tab.is_visible("Play")
+    }
+  }
+}
+
 test "a flight to a film can be called off halfway" {
   tab = open_still("/")
   tab.set_reduced_motion(false)
