@@ -16,11 +16,13 @@ import ./picture
 const finger_reach = 11.0
 
 var pointers = gestures.Pointers()
+var taps = gestures.Taps()
 
 fn tap(event: PointerEvent) {
+  is_double = @taps.is_double(event)
   if screening.is_watching {
-    // The second half of a double click comes during the flight, and mustn't pause the film.
-    if screening.iris == 1.0 { screening.play_or_pause() }
+    // The second half of a double click mustn't pause the film that the first half began.
+    if screening.iris == 1.0 and not is_double { screening.play_or_pause() }
     return
   }
 
