@@ -1,4 +1,4 @@
-import test_tabs { BrowserTab, css, open_tab, wait }
+import test_tabs { BrowserTab, css, open_tab, role, wait }
 import ./driving { canvas, click_farm, color_shown, farm_pixel, open_still, reading_shown }
 import ./vector { Vector }
 
@@ -117,6 +117,23 @@ test "each bead tells how its own copy reads" {
   expect tab.attribute("Copy No. 3", "data-tip") == "No. 3: “Mary Ann Lee, and Rose”"
   expect tab.attribute("Copy No. 13", "data-tip") == "No. 13: “Mary Ann, Lee and Rose”"
   expect tab.attribute("Copy No. 21", "data-tip") == "No. 21: “Mary, Ann Lee and Rose”"
+}
+
+// The tooltips that show in a round of the page with the Tab key.
+fn tips_by_keyboard(tab: BrowserTab) -> Set<Text> {
+  var tips = Set<Text>()
+  tab.focus(canvas())
+  for _ in 0..25 {
+    tab.press("tab")
+    wait(400ms)
+    for tip in tab.texts(role(:tooltip)) { tips.add(tip) }
+  }
+
+  tips
+}
+
+test "someone with only a keyboard can find out who Rose is" {
+  expect tips_by_keyboard(open_still("/")).has("who is six when the will is read")
 }
 
 test "a click puts a copy on the desk, and a bead leads back to its source" {
