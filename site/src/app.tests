@@ -136,6 +136,13 @@ test "someone with only a keyboard can find out who Rose is" {
   expect tips_by_keyboard(open_still("/")).has("who is six when the will is read")
 }
 
+test "the keyboard reaches every tooltip, in the orchard and in a film" {
+  set_time_limit(120s)
+  tab = open_still(each("/", "/?view=film"))
+  tab.set_frame_rate(2)
+  expect tips_by_keyboard(tab).size == tab.count(css("[data-tip]:not(:disabled)"))
+}
+
 test "a click puts a copy on the desk, and a bead leads back to its source" {
   tab = open_still("/")
   click_farm(tab, 20)
