@@ -23,13 +23,13 @@ pub view Desk() {
         <dt>"Heirs"</dt>
         <dd class="heirs">
           for heir in will.heirs(estate.comma) {
-            <span class.rose={heir == :rose} data-tip={heir.about}>{heir.called}</span>
+            <span class.rose={heir == :rose} tabindex="0" data-tip={heir.about}>{heir.called}</span>
           }
         </dd>
         <dt>"Left out"</dt>
         <dd class="left-out">
           for relative in will.left_out(estate.comma) {
-            <span data-tip={relative.about}>{relative.called}</span>
+            <span tabindex="0" data-tip={relative.about}>{relative.called}</span>
           }
         </dd>
         <dt>"Copied via"</dt>
