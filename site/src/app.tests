@@ -195,6 +195,12 @@ test "on a phone the page fits, a pinch zooms, and a film comes into view" {
   expect tab.bounding_box(canvas()).y > -1.0 and not tab.overflows_horizontally(css("html"))
 }
 
+test "the will fits a screen that's 320 pixels wide" {
+  tab = open_still("/")
+  tab.resize(320, 568)
+  expect not tab.overflows_horizontally(css("html"))
+}
+
 test "the page survives someone who presses anything" {
   set_time_limit(240s)
   tab = open_still("/")
