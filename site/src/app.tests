@@ -201,6 +201,17 @@ test "the will fits a screen that's 320 pixels wide" {
   expect not tab.overflows_horizontally(css("html"))
 }
 
+// No. 1 has the most descendants, and no copy has more beads than No. 99,000. The widths include
+// both sides of each change of layout.
+test "the orchard and a film fit a screen of any width" {
+  set_time_limit(120s)
+  tab = open_still(each("/?copy=1", "/?copy=99000&view=film"))
+  for width in [280, 320, 340, 600, 992, 993, 1200, 1201, 1920] {
+    tab.resize(width, 700)
+    expect not tab.overflows_horizontally(css("html, .desk, .paper"))
+  }
+}
+
 test "the page survives someone who presses anything" {
   set_time_limit(240s)
   tab = open_still("/")
