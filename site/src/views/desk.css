@@ -12,6 +12,7 @@
 
 .paper {
   flex: none;
+  max-width: 100%;
   padding: 0.6rem 1.4rem;
   color: #2b2216;
   text-align: center;
