@@ -42,6 +42,15 @@ pub fn instant(frame: Int, scene_count: Int) -> Instant {
   }
 }
 
+// Every scene's card comes up in full, and before the film ends.
+pub proof fn every_card_is_shown(turn: Int, scene_count: Int) {
+  require 0 <= turn < scene_count
+
+  spec shown = instant(card_frame(turn), scene_count)
+  claim 0 <= card_frame(turn) < last_frame(scene_count)
+  claim shown.scene == turn and shown.card == 1.0
+}
+
 test "a film opens on the farm, shows each card before its action, and holds its last frame" {
   expect instant(0, 3) == Instant { scene: 0, action: 0.0, card: 0.0 }
   expect instant(card_frame(1), 3) == Instant { scene: 1, action: 0.0, card: 1.0 }

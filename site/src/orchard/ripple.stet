@@ -30,6 +30,11 @@ pub data Lamp { comma: Comma, flare: F64 = 0.0 }
 
 // A farm's lamp when the ripple's `progress`, from 0 to 1, is carrying it toward `comma`.
 pub fn Ripple.lamp(self, progress: F64, id: Int, reach: F64, comma: Comma) -> Lamp {
+  claim result.comma == comma or result.comma == @before.get(id)
+
+  // A house whose comma didn't move never seems to change.
+  claim if @before.get(id) == comma { result.flare == 0.0 }
+
   if @before[id] == comma { return Lamp { comma } }
   turn = (1.0 - flare_time) * (reach - @nearest) / (@furthest - @nearest + 1.0)
   if progress < turn { return Lamp { comma: @before[id] } }

@@ -34,6 +34,9 @@ pub type Fate {
   claim if @lodger is some(lodger) { is_left_out(@comma, lodger) and lodger != @wanderer }
   claim if @stranger is some(stranger) { not stranger.is_family and people.guests.has(stranger) }
 
+  // It's the steward who turns someone away, and never from the grave.
+  claim not (@steward_dies and @homecoming == :turned_away)
+
 // Each number is a chance in a hundred.
 data Temper { ventures: (Venture, Venture), thrift: Int, kindness: Int }
 

@@ -39,6 +39,30 @@ claim every comma: Comma {
   }
 }
 
+// The desk sets out `words`, with the comma after the word at its own position.
+fn set_out(comma: Comma) -> Text {
+  "{words[..Int(comma) + 1].join(" ")}, {words[Int(comma) + 1..].join(" ")}"
+}
+
+const sentences_set_out: List<Text> = Comma.all.map(set_out)
+
+claim every comma: Comma {
+  sentences_set_out[Int(comma)] == comma.sentence and words[Int(comma)] == comma.follows
+}
+
+const heirs_as_announced: List<List<Text>> =
+  Comma.all.map(comma => names_in(people.roll_call(heirs(comma))))
+
+// The roll of heirs on a film's first card has just the names that the sentence has.
+claim heirs_as_announced == readings
+
+// A comma that moves always changes someone's lamp. So the heirs tell which reading a cameo has.
+claim every one: Comma {
+  every other: Comma {
+    one == other or any person: Person { inherits(one, person) != inherits(other, person) }
+  }
+}
+
 // Rose is never left out, and the farm never goes to a stranger.
 claim every comma: Comma { inherits(comma, :rose) }
 
