@@ -46,6 +46,8 @@ table hat(who: Person) -> Str {
   :dealer       => "M-13-96h27v-2h-6l2-23h-19l2 23h-6Z"
 }
 
+expect Set.of(Person.all.map(who => hat(who))).size == Person.all.size
+
 // Each is drawn from the hand that holds it.
 table shape(prop: Prop) -> Str {
   :nothing => ""
