@@ -67,6 +67,6 @@ action spread_news() {
 }
 
 task grow {
-  furthest = @orchard.plots.map(plot => plot.reach).max() else 0.0
+  furthest = @orchard.plots.map(plot => plot.reach).max() else panic("an orchard has a first copy")
   await motion.over(3.5, share => @grown = share * furthest)
 }

@@ -34,7 +34,8 @@ pub view Filters() {
 
 pub view Found() {
   fn watch_next() {
-    screening.watch(search.filter.next_after(estate.chosen, estate.fates) else return)
+    next = search.filter.next_after(estate.chosen, estate.fates)
+    screening.watch(next else panic("the button is disabled when no farm passes"))
   }
 
   <footer>

@@ -32,13 +32,13 @@ task repaint {
     search.filter,
     screening.frame
 
-  pen = fitted_pen(@canvas else return) else return
+  pen = fitted_pen(@canvas else return)
   if screening.iris < 1.0 { paint_orchard(pen) }
   if screening.iris > 0.0 { paint_film(pen) }
 }
 
 // Gives the canvas the screen's own pixels, and returns a pen that measures in CSS pixels.
-fn fitted_pen(element: HTMLCanvasElement) -> Pen? {
+fn fitted_pen(element: HTMLCanvasElement) -> Pen {
   sharpness = window.device_pixel_ratio
   size = viewpoint.camera.frame * sharpness
   if F64(element.width) != size.x.floor() or F64(element.height) != size.y.floor() {
@@ -46,7 +46,7 @@ fn fitted_pen(element: HTMLCanvasElement) -> Pen? {
     element.height = size.y.floor()
   }
 
-  pen = try element.get_context("2d")
+  pen = element.get_context("2d") else panic("the stage has a 2D context")
   pen.set_transform(sharpness, 0, 0, sharpness, 0, 0)
   pen
 }
