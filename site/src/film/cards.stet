@@ -11,7 +11,7 @@ type Telling = first | second
 pub fn words(fate: Fate, scene: Scene) -> Text {
   spec film = story.scenes(fate)
 
-  // The first card names the heirs, and the second sends away only those who are left out.
+  // The first card names the heirs, and the second counts those who are left out.
   claim if scene == :reading {
     result.ends_with("The farm goes to {roll_call(will.heirs(fate.comma))}.")
   }
