@@ -20,7 +20,8 @@ pub view Sentence(comma: Comma, on.move: Comma) {
   fn follow(event: PointerEvent) {
     held = copy (@drag else return)
     if held.pointer != event.id { return }
-    place = Comma.all.min_by(place => (event.client_x - middle_of(place)).abs()) else panic("a comma has places")
+    place = Comma.all.min_by(place => (event.client_x - middle_of(place)).abs())
+      else panic("a comma has places")
     @drag = Drag {
       ..held,
       offset: (event.client_x - middle_of(place)).clamp(-overshoot, overshoot),
