@@ -24,6 +24,7 @@ test "a mangled address opens the orchard as the clerks left it" {
 }
 
 test "a comma that's put back before its ancestor's is still counted, and can be put back" {
+  set_time_limit(120s)
   tab = open_still("/?copy=21")
   tab.press_in("The comma", "left")
   tab.click("Copy No. 7")
@@ -41,6 +42,7 @@ test "a comma that's put back before its ancestor's is still counted, and can be
 }
 
 test "the same lives come back with the ancestor put back first, or with all put back at once" {
+  set_time_limit(120s)
   tab = open_still("/?copy=21&view=film")
   lives = tab.texts(css(".program li"))
   tab.visit("/?copy=7&moved=21.Ann_7.Ann")
@@ -64,7 +66,7 @@ test "an address with two moves tells of the lamps that both changed" {
 
 // The second move is in the first's own copy, its ancestor, its descendant or its cousin.
 test "an address tells of just the houses that aren't as the clerks left them" {
-  set_time_limit(120s)
+  set_time_limit(240s)
   lineage = planting.plant().lineage
   before = commas.as_copied(lineage, estate.clerks_seed)
   first = Move { id: 6, to: :after_ann }

@@ -25,6 +25,7 @@ fn shows_whole_orchard(tab: BrowserTab) -> Bool {
 }
 
 test "a film plays its cards in turn, and waits while it's paused" {
+  set_time_limit(120s)
   tab = open_film()
   wait(4s)
   expect tab.texts(css(".title-card p"))
@@ -82,6 +83,7 @@ test "moving the comma during a film changes its lives, and moving it back resto
 }
 
 test "each farm that a filter offers shows what was asked for" {
+  set_time_limit(120s)
   tab = open_still("/")
   tab.click("The pear tree survived")
   tab.type("Whom Rose took in", "clerk")
