@@ -1,6 +1,9 @@
 // A film keeps its place in the story when its comma moves.
 import test_tabs { BrowserTab, css, wait }
 import ../driving { open_still }
+import ../film/cards
+import ../rules/fate { fate_of }
+import ../rules/will { Comma }
 
 with test_tabs
 
@@ -62,4 +65,85 @@ test "a move by way of a life with no room given comes back to the room" {
   expect tab.has_text(playing, "Mary gives Mary Ann Lee a room") and tab.value(slider) == midway
   tab.press_in("The comma", "end")
   expect tab.has_text(playing, "Mary Ann Lee gives Lee a room") and tab.value(slider) == midway
+}
+
+// The order of a story's parts. It's kept apart from the code's on
+// purpose.
+table rank(scene: story.Scene) -> Int {
+  :reading                     => 0
+  :parting                     => 1
+  :venture                     => 2
+  :letter                      => 3
+  :success or :failure         => 4
+  :room_given(_)               => 5
+  :courtship                   => 6
+  :peril                       => 7
+  :pear_saved(_) or :pear_lost => 8
+  :war                         => 9
+  :rose_takes_in(guest)        => if guest.is_family { 13 } else { 10 }
+  :funeral or :dance           => 11
+  :knock                       => 12
+  :turned_away or :too_proud   => 13
+  :replanting                  => 14
+  :finale                      => 15
+}
+
+fn ranks(number: Int, comma: Comma) -> List<Int> {
+  story.scenes(fate_of(number - 1, comma)).map(rank)
+}
+
+// Where a film belongs that was at frame `at` when its scenes changed from `before` to `after`.
+fn frame_after_move(at: Int, before: [Int], after: [Int]) -> Int {
+  if at < 40 { return at }
+  if at == 40 + 180 * before.size { return 40 + 180 * after.size }
+  part = before[(at - 40) / 180]
+  start = 40 + 180 * after.count(other => other < part)
+  if after.has(part) { start + (at - 40) % 180 } else { start }
+}
+
+fn move_comma(tab: BrowserTab, to: Comma) {
+  tab.press_in("The comma", match to {
+    :after_mary => "home"
+    :after_ann => if tab.attribute("The comma", "aria-valuenow") == "0" { "right" } else { "left" }
+    :after_lee => "end"
+  })
+}
+
+// After Mary, No. 274 has every part, and its three lives have all three answers to the knock.
+// No. 7's other lives are longer than its first, and in one of them the scheme pays.
+test "from every scene, and from either end, moves in a row keep to the part where they began" {
+  set_time_limit(240s)
+  (number, first, far) =
+    each((274, Comma.after_mary, Comma.after_lee), (7, :after_lee, :after_mary))
+  tab = open_paused(number)
+  move_comma(tab, first)
+  before = ranks(number, first)
+  moments = List.filled_by(before.size, turn => reel.card_frame(turn) + [0, 50, 170, 120][turn % 4])
+  for at in moments + [20, reel.last_frame(before.size)] {
+    tab.type(slider, "{at}")
+    for comma in [Comma.after_ann, far, first] {
+      move_comma(tab, comma)
+      expect tab.value(slider) == "{frame_after_move(at, before, ranks(number, comma))}"
+      expect not tab.is_visible("Pause")
+    }
+  }
+}
+
+test "a drag keeps to the first part too, until the film plays on or I seek" {
+  set_time_limit(120s)
+  tab = open_paused(274)
+  playing = css(".program [aria-current=true]")
+  tab.click(css(".program button", showing: "gives Lee a room"))
+  tab.point_at("The comma", 185.0, 30.0)
+  tab.pointer_down()
+  expect card_begins(tab, "A man comes to tune the piano")
+  tab.point_at("The comma", 20.0, 30.0)
+  tab.pointer_up()
+  expect card_begins(tab, "Mary gives Mary Ann Lee a room")
+
+  tab.press_in("The comma", "right")
+  tab.click(each("Play", playing))
+  wait(1s)
+  tab.press_in("The comma", "left")
+  expect tab.texts(css(".title-card p")) == [cards.words(fate_of(273, :after_mary), :courtship)]
 }
