@@ -15,13 +15,13 @@ It's written in Stet, whose pages are experimental, and has been tried only in C
 3. **Should the address hold the filters?** A reload keeps the farm and the moves, but loses the filters, the zoom and the place in a film.
 4. **Should a name that's typed but not picked filter?** Type “Lee” and tab away, and the field says Lee while no filter is on. It could pick him, or clear itself.
 5. **How near is near enough to pick the very speck?** A press favors the copy with the most descendants within 11 pixels. With specks 8 pixels wide, one press in four that's dead on a speck picks a neighbor. It could go to the speck under it as soon as specks can be told apart.
-6. **Should a film keep its year when the comma moves?** It keeps its time on the reel, so it may jump a scene or so, or reach the end of a shorter film and stop.
 
 ## Using it
 
 - **Press a speck** to put its copy on the desk. From far away, that picks the lit copy near the pointer that has the most descendants. The beads lead back through the copies that it came from.
 - **Drag the comma,** or move it with the arrow keys, and the lamps change in every house descended from that copy. *Put back* undoes all your moves.
-- **Zoom in** by wheel, pinch or buttons. A speck becomes a farmhouse as it stands in 1928, and then its film begins. *Watch its forty years* flies straight there, and Escape leaves. You can move the comma during a film, and the speaker button wakes the pianist.
+- **Zoom in** by wheel, pinch or buttons. A speck becomes a farmhouse as it stands in 1928, and then its film begins. *Watch its forty years* flies straight there, and Escape leaves. The speaker button wakes the pianist.
+- **Move the comma during a film,** or press *Put back*, to see the same moment of another life (see *A film's place*).
 - **Filter** by what happened, or search for whom Rose took in, by name or description, whatever the articles and punctuation. Each number is how many farms would be lit with that choice on, and *Watch one* goes to the next of them.
 - On the canvas, the arrows, +, - and 0 move the view, and Enter picks the farm in the middle. Keys that come with Alt, Ctrl or Cmd are left to the browser.
 - Point at a name on the desk, or tab to it, to learn who that is.
@@ -36,6 +36,7 @@ It's written in Stet, whose pages are experimental, and has been tried only in C
 | Moving it back restores the same lives. | A move followed by the move back leaves every comma as it was, and so every fate. So does taking back several, in the orders below. The number for *Put back* is the fewest moves that lead from the clerks' commas to yours, and is zero just when they're the same. | That *Put back* shows that number and restores every comma, and that the page then shows the same film. |
 | Filters count the very stories that you can watch. | A farm passes a filter just when its list of scenes shows what was asked for, or for a reading, when it has that comma. The count is the number of such farms. The number for a choice or a guest heeds every filter that's on, except a reading or a guest that it would replace. The next farm is the first one on that passes, going round, whenever there is one. Everyone whom Rose takes in is on the search's list. | That the page shows those numbers, lights those farms and goes to that one. Matching what's typed to a guest. |
 | A film tells its list of scenes. | Each scene has its turn on the reel, with its card in full, before the film ends. Nobody is turned away by a steward who has died. The cards for the scheme's outcome, the pear tree's, a room given and a turning away say that it happened. The last card has the tree, the stump or the sapling that the scenes left, and remembers just those who were given a room. | The rest of the cards' words, that the page draws each card, and that the pictures and the cameo agree with them. |
+| Moving the comma keeps a film's place. | From any frame of any life, another life shows the same moment of the same part, or the start of its next scene if it has no such part. It's at its end just when the first was. The first life shows the very same frame again. | Which scenes make one part. That the page keeps the first place through several moves, lets it go on playing or seeking, and stays playing or paused. |
 | An address shows the same lives to whoever opens it. | Its copy's number and its moves read back as they were written, and making those moves rebuilds every comma. No text makes the reader panic, or gives a copy that doesn't exist. | That the page writes the address and hands its moves to the rules. That every copy's source, first comma and three lives are still the ones that were published. |
 
 The proofs are about the plain functions in site/src/rules, film/cards.stet, film/reel.stet and orchard/ripple.stet. They stop where the page's vars and views call those functions, so what's passed in and what's drawn is only tested, on a few farms. Apart from the address's reader, they say nothing about a call that panics. Where the compiler can't show that the page passes a real copy's number, or a comma for every copy, that's checked at run time.
@@ -43,6 +44,14 @@ The proofs are about the plain functions in site/src/rules, film/cards.stet, fil
 The orchard's layout, the camera and the timing within a scene are only tested. Each scene's weather is tested against its card, and each puppet has its own hat, but no test looks at how they're drawn. The piano's notes are tested, but nobody has listened to it. Opening an address takes about 5 ms for each move in it, and there's no limit on how many it has.
 
 **Reshaping a tree changes who descends from whom,** since the sources come out of the layout's floating-point sums. site/src/sent_addresses.tests has fingerprints of all 100,000 sources and commas and all 300,000 lives, and fails if a change would give a sent address another meaning. It leaves the cards' wording free.
+
+### A film's place
+
+When the watched farm's comma changes, its film stays in the same part of the story, at the same moment of its card or its action. Scenes that stand in for one another are one part: the scheme paying or failing, the tree saved or lost, the funeral or the dance, and the three answers to the knock.
+
+- If the new life has no such part (no room given, or no replanting), the film shows the start of the next scene that it has.
+- A playing film plays on, a paused one stays paused, and one that has ended stays at its end.
+- Until the film plays on or you seek, further moves keep to the part that you were in at first. So in a paused film, moving back shows the very same frame.
 
 ### Taking back several moves
 

@@ -1,5 +1,7 @@
 // A film's timing. It opens on the farm, and then each scene has a card followed by its action.
 import ../easing { ramp }
+import ../rules/fate { Fate }
+import ../rules/story { Part, Scene }
 
 pub const frames_a_second = 18
 
@@ -49,6 +51,53 @@ pub proof fn every_card_is_shown(turn: Int, scene_count: Int) {
   spec shown = instant(card_frame(turn), scene_count)
   claim 0 <= card_frame(turn) < last_frame(scene_count)
   claim shown.scene == turn and shown.card == 1.0
+}
+
+// A moment of the story, which can be found in any of a farm's lives. `since` counts frames from
+// the part's card. It's negative while a film opens, and a whole scene's worth only at the end.
+pub data Place { part: Part, since: Int }
+
+pub const beginning = Place { part: :reading, since: -opening_frames }
+
+pub fn place_at(frame: Int, scenes: [Scene]) -> Place {
+  turn = instant(frame, scenes.size).scene
+  Place { part: scenes[turn].part(), since: frame - card_frame(turn) }
+}
+
+// A film that lacks this place's part shows the start of the next scene that it has.
+pub fn Place.frame_in(self, scenes: [Scene]) -> Int {
+  turn = scenes.find_where(scene => Int(scene.part()) >= Int(@part))
+    else panic("every story has a finale")
+  card_frame(turn) + if scenes[turn].part() == @part { @since } else { 0 }
+}
+
+// What shows when a film's life changes from one fate to another, at any frame.
+pub proof fn a_move_keeps_the_place(from: Fate, to: Fate, frame: Int) {
+  spec before = story.scenes(from)
+  spec after = story.scenes(to)
+
+  require 0 <= frame <= last_frame(before.size)
+
+  spec landing = place_at(frame, before).frame_in(after)
+  spec was = instant(frame, before.size).scene
+  spec now = instant(landing, after.size).scene
+  spec part = before[was].part()
+  claim if after.any(scene => scene.part() == part) {
+    after[now].part() == part and landing - card_frame(now) == frame - card_frame(was)
+  } else {
+    landing == card_frame(now)
+      and every turn in 0..after.size { (turn < now) == (Int(after[turn].part()) < Int(part)) }
+  }
+
+  // It never runs off the reel, ends a film that hadn't ended, or reopens one that had.
+  claim 0 <= landing <= last_frame(after.size)
+  claim (landing == last_frame(after.size)) == (frame == last_frame(before.size))
+
+  // Back in the first life, it's the very same frame.
+  claim if to == from { landing == frame }
+
+  story.parts_come_in_order(from)
+  story.parts_come_in_order(to)
 }
 
 test "a film opens on the farm, shows each card before its action, and holds its last frame" {

@@ -64,6 +64,53 @@ fn late_years(fate: Fate) -> List<Scene> {
   act
 }
 
+// The parts of a story, in order. Scenes that stand in for one another are one part.
+pub type Part =
+  | reading
+  | parting
+  | venture
+  | letter
+  | fortune
+  | lodger
+  | courtship
+  | peril
+  | pear_tree
+  | war
+  | stranger
+  | gathering
+  | knock
+  | answer
+  | replanting
+  | finale
+
+pub table Scene.part(self) -> Part {
+  :reading                     => :reading
+  :parting                     => :parting
+  :venture                     => :venture
+  :letter                      => :letter
+  :success or :failure         => :fortune
+  :room_given(_)               => :lodger
+  :courtship                   => :courtship
+  :peril                       => :peril
+  :pear_saved(_) or :pear_lost => :pear_tree
+  :war                         => :war
+  :rose_takes_in(guest)        => if guest.is_family { :answer } else { :stranger }
+  :funeral or :dance           => :gathering
+  :knock                       => :knock
+  :turned_away or :too_proud   => :answer
+  :replanting                  => :replanting
+  :finale                      => :finale
+}
+
+// No story has a part twice, or out of turn.
+pub proof fn parts_come_in_order(fate: Fate) {
+  spec film = scenes(fate)
+  claim film.first() == :reading and film.last() == :finale
+  claim every later in 0..film.size {
+    every earlier in 0..later { Int(film[earlier].part()) < Int(film[later].part()) }
+  }
+}
+
 // Scenes that share a year here happen on the same night.
 table earliest_year(scene: Scene) -> Int {
   :reading or :parting                   => first_year

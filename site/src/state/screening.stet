@@ -14,7 +14,9 @@ const lane = 0.2
 
 pub var is_watching = false
 pub var is_playing = false
-var playhead = 0
+
+// Only playing and seeking change this, so it outlasts any number of moves of the comma.
+var place = reel.beginning
 
 // How far a gesture has zoomed out during a film. A pinch wavers, so a little doesn't count.
 var pull = 1.0
@@ -22,9 +24,7 @@ var pull = 1.0
 pub live fate = estate.fates[estate.chosen]
 pub live scenes = story.scenes(@fate)
 pub live last_frame = reel.last_frame(@scenes.size)
-
-// Moving the comma can shorten the film under the playhead.
-pub live frame = min(@playhead, @last_frame)
+pub live frame = @place.frame_in(@scenes)
 pub live instant = reel.instant(@frame, @scenes.size)
 pub live scene = @scenes[@instant.scene]
 
@@ -40,7 +40,7 @@ pub fn watch(id: Int) {
   estate.choose(id)
   @is_watching = true
   @is_playing = true
-  @playhead = 0
+  @place = reel.beginning
   @pull = 1.0
   show_stage()
   is_near = viewpoint.camera.closeness() > 0.1 and viewpoint.camera.sees(@farm, 4.0)
@@ -88,7 +88,7 @@ pub fn zoom_by(factor: F64) {
 }
 
 pub fn seek(to: Int) {
-  @playhead = to
+  @place = reel.place_at(to, @scenes)
   show_stage()
 }
 
@@ -97,7 +97,7 @@ fn show_stage() { Window.scroll_into_view("stage") }
 
 pub fn play_or_pause() {
   @is_playing = not @is_playing
-  if @is_playing and @frame == @last_frame { @playhead = 0 }
+  if @is_playing and @frame == @last_frame { @place = reel.beginning }
 }
 
 task turn_the_crank {
@@ -105,15 +105,15 @@ task turn_the_crank {
 
   frame_time = 1000.0 / F64(reel.frames_a_second)
   var last = await Window.next_frame(), owed = 0.0
-  while @playhead < @last_frame {
+  while @frame < @last_frame {
     now = await Window.next_frame()
 
     // A hidden tab gets no frames, and the film waits for it.
     owed += min(now - last, 500.0)
     last = now
-    while owed >= frame_time {
+    while owed >= frame_time and @frame < @last_frame {
       owed -= frame_time
-      @playhead += 1
+      @place = reel.place_at(@frame + 1, @scenes)
     }
   }
 
