@@ -4,6 +4,7 @@ import icons { Icon }
 import extra/gestures
 import extra/zoomable/buttons
 import ../orchard/painter
+import ../orchard/pressing
 import ../state/estate
 import ../state/screening
 import ../state/search
@@ -11,9 +12,6 @@ import ../state/viewpoint
 import ../vector { Vector }
 import ./cinema
 import ./picture
-
-// How many pixels from a farm a press may land.
-const finger_reach = 11.0
 
 var pointers = gestures.Pointers()
 var taps = gestures.Taps()
@@ -26,9 +24,8 @@ fn tap(event: PointerEvent) {
     return
   }
 
-  camera = viewpoint.camera
-  point = camera.point_under(Vector(event.x, event.y))
-  id = estate.orchard.pick(point, max(0.5, finger_reach / camera.scale), search.passing) else return
+  pixel = Vector(event.x, event.y)
+  id = pressing.farm_at(estate.orchard, viewpoint.camera, pixel, search.passing) else return
   if id == estate.chosen { screening.watch(id) } else { estate.choose(id) }
 }
 
