@@ -14,11 +14,10 @@ It's written in Stet, whose pages are experimental, and has been tried only in C
 2. **Should *Put back* be undoable?** One press discards every move, and the address that held them. It could leave a step for the browser's Back.
 3. **Should the address hold the filters?** A reload keeps the farm and the moves, but loses the filters, the zoom and the place in a film.
 4. **Should a name that's typed but not picked filter?** Type “Lee” and tab away, and the field says Lee while no filter is on. It could pick him, or clear itself.
-5. **How near is near enough to pick the very speck?** A press favors the copy with the most descendants within 11 pixels. With specks 8 pixels wide, one press in four that's dead on a speck picks a neighbor. It could go to the speck under it as soon as specks can be told apart.
 
 ## Using it
 
-- **Press a speck** to put its copy on the desk. From far away, that picks the lit copy near the pointer that has the most descendants. The beads lead back through the copies that it came from.
+- **Press a speck** to put its copy on the desk. A press reaches 11 pixels, or just past a farm's rim once that's further. Once specks are 5 pixels wide, it picks the nearest lit farm within reach. From further away, it picks the lit one with the most descendants. If none there is lit, it picks a dimmed one in the same way. The beads lead back through the copies that it came from.
 - **Drag the comma,** or move it with the arrow keys, and the lamps change in every house descended from that copy. *Put back* undoes all your moves.
 - **Zoom in** by wheel, pinch or buttons. A speck becomes a farmhouse as it stands in 1928, and then its film begins. *Watch its forty years* flies straight there, and Escape leaves. The speaker button wakes the pianist.
 - **Move the comma during a film,** or press *Put back*, to see the same moment of another life (see *A film's place*).
@@ -41,7 +40,7 @@ It's written in Stet, whose pages are experimental, and has been tried only in C
 
 The proofs are about the plain functions in site/src/rules, film/cards.stet, film/reel.stet and orchard/ripple.stet. They stop where the page's vars and views call those functions, so what's passed in and what's drawn is only tested, on a few farms. Apart from the address's reader, they say nothing about a call that panics. Where the compiler can't show that the page passes a real copy's number, or a comma for every copy, that's checked at run time.
 
-The orchard's layout, the camera and the timing within a scene are only tested. Each scene's weather is tested against its card, and each puppet has its own hat, but no test looks at how they're drawn. The piano's notes are tested, but nobody has listened to it. Opening an address takes about 5 ms for each move in it, and there's no limit on how many it has.
+The orchard's layout, the camera, which farm a press picks and the timing within a scene are only tested. Each scene's weather is tested against its card, and each puppet has its own hat, but no test looks at how they're drawn. The piano's notes are tested, but nobody has listened to it. Opening an address takes about 5 ms for each move in it, and there's no limit on how many it has.
 
 **Reshaping a tree changes who descends from whom,** since the sources come out of the layout's floating-point sums. site/src/sent_addresses.tests has fingerprints of all 100,000 sources and commas and all 300,000 lives, and fails if a change would give a sent address another meaning. It leaves the cards' wording free.
 

@@ -129,12 +129,19 @@ fn spread(leaves: [Leaf], middle: Vector, axis: Vector) -> F64 {
   leaves.sum(leaf => (leaf.at.dot(axis) - middle.dot(axis)).abs())
 }
 
-// The copy that a press at `point` is for. From far away, hundreds are within a finger's `reach`.
-// Then it's the lit one with the most descendants, whose comma is the most worth moving.
+// The copy that a press at `point` is for from far away, when hundreds are within a finger's
+// `reach`. It's the lit one with the most descendants, whose comma is the most worth moving.
 pub fn Orchard.pick(self, point: Vector, reach: F64, is_lit: [Bool]) -> Int? {
-  @ids()
-    .filter(id => @plots[id].at.distance_to(point) <= reach)
-    .max_by(id => (is_lit[id], @descendants[id]))
+  @within(point, reach).max_by(id => (is_lit[id], @descendants[id]))
+}
+
+// The same from close by, where it's the nearest lit one, or failing that the nearest.
+pub fn Orchard.pick_nearest(self, point: Vector, reach: F64, is_lit: [Bool]) -> Int? {
+  @within(point, reach).min_by(id => (not is_lit[id], @plots[id].at.distance_to(point)))
+}
+
+fn Orchard.within(self, point: Vector, reach: F64) -> List<Int> {
+  @ids().filter(id => @plots[id].at.distance_to(point) <= reach)
 }
 
 pub fn Orchard.nearest_to(self, point: Vector) -> Int {
