@@ -1,6 +1,6 @@
 // A name that's typed and not picked is heeded once the field is left.
-import test_tabs { BrowserTab, css }
-import ../driving { open_still }
+import test_tabs { BrowserTab, css, role, wait }
+import ../driving { canvas, farm_pixel, open_still }
 
 with test_tabs
 
@@ -38,4 +38,119 @@ test "Watch one starts no film if the name that's typed leaves no farm" {
   if each(false, true) { tab.tap("Watch one") } else { tab.click("Watch one") }
   expect not tab.is_visible("Pause") and asked(tab) == ("Lee", "0")
   expect tab.is_visible("That never happened, in any copy. Try asking for less.")
+}
+
+test "whatever was typed, a field that's left names the guest who is counted, or is empty" {
+  set_time_limit(120s)
+  tab = open_still("/")
+  for words in ["a", " LEE?", "ann", "mary ann l", "Rose's cousin", "the soldier", "town"] {
+    tab.type(field, words)
+    first = (tab.texts(css(".guest > span"))[0], tab.texts(css("[role=option] .count"))[0])
+    tab.press("tab")
+    expect asked(tab) == first and not tab.is_visible(role(:option))
+  }
+
+  for words in ["", "  ", "“…”", "’", "_", "1888", "🍐", "Мэри", "Lee the bishop"] {
+    tab.type(field, words)
+    tab.press("tab")
+    expect asked(tab) == ("", "100,000")
+  }
+}
+
+test "a guest who is picked from further down the list stays picked when the field is left" {
+  set_time_limit(120s)
+  tab = open_still("/")
+  tab.type(field, "Lee")
+  second = ("Ann Lee", tab.texts(css("[role=option] .count"))[1])
+  option = css(".guest > span", text: "Ann Lee")
+  if each(false, true) { tab.tap(option) } else { tab.click(option) }
+  tab.press("tab")
+  expect asked(tab) == second
+}
+
+// A finger's tap on the canvas is heard before the focus moves. The wheel starts a film, which
+// takes the field away with no blur. Some browsers leave the focus where it is when a button is
+// pressed.
+type WayOut =
+  | key(Text)
+  | click(Text)
+  | tap(Text)
+  | click_without_focus(Text)
+  | click_farm(Int)
+  | tap_farm(Int)
+  | wheel
+
+// The address, the field and all the counts, once the field has been left in this way.
+fn after_leaving(tab: BrowserTab, way: WayOut) -> (Text, Text, List<Text>) {
+  match way {
+    :key(key) => tab.press(key)
+    :click(target) => tab.click(target)
+    :tap(target) => tab.tap(target)
+    :click_without_focus(target) => tab.fire_event(target, "click")
+    :click_farm(id) => driving.click_farm(tab, id)
+    :tap_farm(id) => {
+      pixel = farm_pixel(tab, id)
+      tab.finger_down(canvas(), pixel.x, pixel.y)
+      tab.finger_up()
+    }
+    :wheel => for _ in 0..16 { tab.scroll_by(canvas(), 0.0, -300.0) }
+  }
+
+  address = tab.address()
+  if address.contains("film") { tab.click("Back to the orchard") }
+  (address, tab.value(field), tab.texts(css(".choice .count, .found b")))
+}
+
+test "however the field is left, the page ends up as if the guest had been picked first" {
+  set_time_limit(360s)
+  ways: List<WayOut> = [
+    :key("shift+tab"),
+    :click(css("h1")),
+    :click("The pear tree survived"),
+    :click("Watch its forty years"),
+    :tap("Watch one"),
+    :click_without_focus("Watch one"),
+    :click_farm(39_999),
+    :tap_farm(39_999),
+    :wheel,
+  ]
+  way = ways[each(0..ways.size)]
+  tab = open_still("/")
+  tab.type(field, "clerk")
+  tab.press("enter")
+  picked_first = after_leaving(tab, way)
+  tab.visit("/")
+  wait(50ms)
+  tab.type(field, "clerk")
+  expect after_leaving(tab, way) == picked_first
+}
+
+test "Clear filters still clears them when the name that's typed leaves no farm" {
+  tab = open_still("/")
+  tab.click("Mary Ann, Lee and Rose")
+  tab.type(field, "Lee")
+  tab.hover("Clear filters")
+  tab.pointer_down()
+  expect asked(tab) == ("Lee", "0")
+  tab.pointer_up()
+  expect asked(tab) == ("", "100,000")
+}
+
+// The focus goes as the button goes down, and the press is lost if its control has moved by the
+// time that it comes up. Here the counts go from thousands to 0, and a message appears.
+test "leaving the field moves no control, in a window of any shape" {
+  set_time_limit(120s)
+  tab = open_still("/")
+  tab.click("Mary Ann, Lee and Rose")
+  controls = css("canvas, .desk, .filters, .choice, footer .ghost")
+  for (width, height) in [
+    (280, 700), (320, 568), (390, 800), (600, 1800), (1280, 540), (1280, 800),
+  ] {
+    tab.resize(width, height)
+    tab.focus("Clear filters")
+    tab.type(field, "Lee")
+    before = tab.bounding_boxes(controls)
+    tab.press("tab")
+    expect asked(tab) == ("Lee", "0") and tab.bounding_boxes(controls) == before
+  }
 }
