@@ -13,7 +13,6 @@ It's written in Stet, whose pages are experimental, and has been tried only in C
 1. **Should moves come back in any order?** Putting a comma back before its ancestor's can leave it moved (see *Taking back several moves*). That follows from changing *every* descendant. The alternative is for a move to stop at commas that were placed by hand, and then some descendants wouldn't change.
 2. **Should *Put back* be undoable?** One press discards every move, and the address that held them. It could leave a step for the browser's Back.
 3. **Should the address hold the filters?** A reload keeps the farm and the moves, but loses the filters, the zoom and the place in a film.
-4. **Should a name that's typed but not picked filter?** Type “Lee” and tab away, and the field says Lee while no filter is on. It could pick him, or clear itself.
 
 ## Using it
 
@@ -22,6 +21,7 @@ It's written in Stet, whose pages are experimental, and has been tried only in C
 - **Zoom in** by wheel, pinch or buttons. A speck becomes a farmhouse as it stands in 1928, and then its film begins. *Watch its forty years* flies straight there, and Escape leaves. The speaker button wakes the pianist.
 - **Move the comma during a film,** or press *Put back*, to see the same moment of another life (see *A film's place*).
 - **Filter** by what happened, or search for whom Rose took in, by name or description, whatever the articles and punctuation. Each number is how many farms would be lit with that choice on, and *Watch one* goes to the next of them.
+- **Leave the search field** with words typed and nobody picked, and it picks the first guest that they match. If they match nobody, or have no letter in them, it's emptied. The press that left it still does its own job, with that guest counted. Zooming into a film leaves it too.
 - On the canvas, the arrows, +, - and 0 move the view, and Enter picks the farm in the middle. Keys that come with Alt, Ctrl or Cmd are left to the browser.
 - Point at a name on the desk, or tab to it, to learn who that is.
 - The address holds the chosen farm and your moved commas, so you can send it to someone.
@@ -33,7 +33,7 @@ It's written in Stet, whose pages are experimental, and has been tried only in C
 | The heirs follow the sentence as punctuated. | The heirs are exactly the people whose names are left when the sentence is cut at its comma and its “and”. Rose is always one. No scene changes who inherited, or has an heir given a room as a guest. The words that the desk is given spell that sentence. The first card names just the heirs. The second counts those left out, and never opens with an heir's name. | That the desk, the specks, the lamps and the puppets show those heirs. Whom the rest of the cards name. |
 | Moving a comma changes only that copy and its descendants. | A move changes the comma in that copy and in every descendant, and in no other. A changed comma always means other heirs. The ripple changes no other house's lamp, and the count of changed lamps is exact. A farm's fate is worked out from nothing but its number and its comma. A copy's count of descendants is exact, and its ancestry is just itself and the copies that it descends from, in order. | That a drag or a key makes the move that was meant, and that the ripple reaches every changed lamp, and that the page shows those counts and those beads. |
 | Moving it back restores the same lives. | A move followed by the move back leaves every comma as it was, and so every fate. So does taking back several, in the orders below. The number for *Put back* is the fewest moves that lead from the clerks' commas to yours, and is zero just when they're the same. | That *Put back* shows that number and restores every comma, and that the page then shows the same film. |
-| Filters count the very stories that you can watch. | A farm passes a filter just when its list of scenes shows what was asked for, or for a reading, when it has that comma. The count is the number of such farms. The number for a choice or a guest heeds every filter that's on, except a reading or a guest that it would replace. The next farm is the first one on that passes, going round, whenever there is one. Everyone whom Rose takes in is on the search's list. | That the page shows those numbers, lights those farms and goes to that one. Matching what's typed to a guest. |
+| Filters count the very stories that you can watch. | A farm passes a filter just when its list of scenes shows what was asked for, or for a reading, when it has that comma. The count is the number of such farms. The number for a choice or a guest heeds every filter that's on, except a reading or a guest that it would replace. The next farm is the first one on that passes, going round, whenever there is one. Everyone whom Rose takes in is on the search's list. | That the page shows those numbers, lights those farms and goes to that one. Matching what's typed to a guest, and that a field that's been left is empty or names the guest who is counted. |
 | A film tells its list of scenes. | Each scene has its turn on the reel, with its card in full, before the film ends. Nobody is turned away by a steward who has died. The cards for the scheme's outcome, the pear tree's, a room given and a turning away say that it happened. The last card has the tree, the stump or the sapling that the scenes left, and remembers just those who were given a room. | The rest of the cards' words, that the page draws each card, and that the pictures and the cameo agree with them. |
 | Moving the comma keeps a film's place. | From any frame of any life, another life shows the same moment of the same part, or the start of its next scene if it has no such part. It's at its end just when the first was. The first life shows the very same frame again. | Which scenes make one part. That the page keeps the first place through several moves, lets it go on playing or seeking, and stays playing or paused. |
 | An address shows the same lives to whoever opens it. | Its copy's number and its moves read back as they were written, and making those moves rebuilds every comma. No text makes the reader panic, or gives a copy that doesn't exist. | That the page writes the address and hands its moves to the rules. That every copy's source, first comma and three lives are still the ones that were published. |

@@ -42,6 +42,11 @@ pub fn guests_matching(typed: Str) -> List<Person> {
   })
 }
 
+// The first guest whom the words match. Punctuation alone lists everyone, but means nobody.
+pub fn guest_meant(typed: Str) -> Person? {
+  if keywords(typed).is_empty() { none } else { guests_matching(typed).first() }
+}
+
 // Leaves out punctuation and articles. The last word always stays, since "An" may be half of "Ann".
 fn keywords(typed: Str) -> List<Text> {
   var plain = ""

@@ -6,6 +6,7 @@ import ../orchard/camera { Camera }
 import ../rules/story
 import ../vector { Vector }
 import ./estate
+import ./search
 import ./viewpoint
 
 // Zooming in past this share of a close-up starts a film, and leaving one backs out to the second.
@@ -37,6 +38,8 @@ pub live iris = ease(viewpoint.camera.closeness(), doorstep, 0.99)
 pub live is_running = @is_watching and @is_playing and @iris == 1.0
 
 pub fn watch(id: Int) {
+  // The program takes the search field's place, and a field that's removed gets no blur.
+  search.settle_guest()
   estate.choose(id)
   @is_watching = true
   @is_playing = true

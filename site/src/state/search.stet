@@ -27,6 +27,16 @@ pub fn pick_guest(guest: Person) {
   @filter = @filter.adding(:rose_took_in(guest))
 }
 
+// For when the field is left. Words that weren't picked become the guest that they mean, or go.
+pub fn settle_guest() {
+  if @filter.wishes.any(wish => wish is :rose_took_in(_)) { return }
+  if people.guest_meant(@guest_words) is some(guest) {
+    pick_guest(guest)
+  } else {
+    @guest_words = ""
+  }
+}
+
 pub fn clear() {
   @filter = Filter {}
   @guest_words = ""

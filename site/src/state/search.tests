@@ -1,5 +1,5 @@
 // A name that's typed and not picked is heeded once the field is left.
-import test_tabs { BrowserTab, css, role, wait }
+import test_tabs { BrowserTab, css, role }
 import ../driving { canvas, farm_pixel, open_still }
 
 with test_tabs
@@ -101,6 +101,13 @@ fn after_leaving(tab: BrowserTab, way: WayOut) -> (Text, Text, List<Text>) {
   (address, tab.value(field), tab.texts(css(".choice .count, .found b")))
 }
 
+// This is much quicker than a reload.
+fn start_over(tab: BrowserTab) {
+  tab.click("Clear filters")
+  tab.click("Copy No. 1")
+  tab.press_in(canvas(), "0")
+}
+
 test "however the field is left, the page ends up as if the guest had been picked first" {
   set_time_limit(360s)
   ways: List<WayOut> = [
@@ -114,15 +121,16 @@ test "however the field is left, the page ends up as if the guest had been picke
     :tap_farm(39_999),
     :wheel,
   ]
-  way = ways[each(0..ways.size)]
-  tab = open_still("/")
-  tab.type(field, "clerk")
-  tab.press("enter")
-  picked_first = after_leaving(tab, way)
-  tab.visit("/")
-  wait(50ms)
-  tab.type(field, "clerk")
-  expect after_leaving(tab, way) == picked_first
+  tab = open_still("/?copy=1")
+  for way in ways {
+    tab.type(field, "cl")
+    tab.press("enter")
+    picked_first = after_leaving(tab, way)
+    start_over(tab)
+    tab.type(field, "cl")
+    expect (way, after_leaving(tab, way)) == (way, picked_first)
+    start_over(tab)
+  }
 }
 
 test "Clear filters still clears them when the name that's typed leaves no farm" {
@@ -142,7 +150,7 @@ test "leaving the field moves no control, in a window of any shape" {
   set_time_limit(120s)
   tab = open_still("/")
   tab.click("Mary Ann, Lee and Rose")
-  controls = css("canvas, .desk, .filters, .choice, footer .ghost")
+  controls = css("canvas, .desk, .filters, .choice, footer button")
   for (width, height) in [
     (280, 700), (320, 568), (390, 800), (600, 1800), (1280, 540), (1280, 800),
   ] {

@@ -35,17 +35,21 @@ legend {
 .guest { display: grid; padding-block: 0.25rem; line-height: 1.2 }
 .guest small { color: var(--pewter); font-size: 0.8rem; font-style: italic }
 
+/* A press that leaves the search field changes the counts as it goes down, and is lost if its
+   control has moved when it comes up. So each count and message has room kept for it. */
+.choice .count { min-width: 6.5ch; text-align: right }
+
 footer {
-  display: flex;
-  flex-wrap: wrap;
+  display: grid;
+  grid-template: "found clear" auto "nothing nothing" 2.4rem "next next" auto / minmax(0, 1fr) auto;
   align-items: center;
-  justify-content: space-between;
-  gap: 0.5rem;
-  padding: 0.9rem 1.5rem 1.25rem;
+  padding: 0.6rem 1.5rem 1.25rem;
   border-top: 1px solid var(--rule);
 }
 
 footer p { margin: 0; color: var(--pewter) }
-.found b { color: var(--silver); font-size: 1.9rem; font-weight: 400 }
-.nothing { width: 100%; font-style: italic }
-.next { width: 100% }
+footer .ghost { grid-area: clear; margin-right: -0.75rem }
+.found { grid-area: found; white-space: nowrap }
+.found b { color: var(--silver); font-size: min(1.9rem, 8.5vw); font-weight: 400 }
+.nothing { grid-area: nothing; align-self: start; font-size: 0.9rem; font-style: italic; line-height: 1.1 }
+.next { grid-area: next; width: 100% }

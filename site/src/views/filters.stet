@@ -34,8 +34,12 @@ pub view Filters() {
 
 pub view Found() {
   fn watch_next() {
-    next = search.filter.next_after(estate.chosen, estate.fates)
-    screening.watch(next else panic("the button is disabled when no farm passes"))
+    // Not every browser takes the focus from the search field when a button is pressed.
+    search.settle_guest()
+
+    // That guest may have left no farm to watch.
+    next = search.filter.next_after(estate.chosen, estate.fates) else return
+    screening.watch(next)
   }
 
   <footer>
@@ -82,6 +86,7 @@ view GuestSearch() {
     options={people.guests_matching(search.guest_words)}
     on.input={search.type_guest(value)}
     on.pick={search.pick_guest(value)}
+    on.blur={search.settle_guest()}
   >
     view row(guest) { <Guest guest={guest}/> }
   </Combobox>

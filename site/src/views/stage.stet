@@ -24,6 +24,8 @@ fn tap(event: PointerEvent) {
     return
   }
 
+  // A finger's tap comes before the search field's blur, and its guest decides what's lit.
+  search.settle_guest()
   pixel = Vector(event.x, event.y)
   id = pressing.farm_at(estate.orchard, viewpoint.camera, pixel, search.passing) else return
   if id == estate.chosen { screening.watch(id) } else { estate.choose(id) }
