@@ -8,23 +8,17 @@ It's written in Stet, whose pages are experimental, and has been tried only in C
     stet test           # needs Chromium too
     stet prove
 
-## Open questions for the owner
-
-1. **Should moves come back in any order?** Putting a comma back before its ancestor's can leave it moved (see *Taking back several moves*). That follows from changing *every* descendant. The alternative is for a move to stop at commas that were placed by hand, and then some descendants wouldn't change.
-2. **Should *Put back* be undoable?** One press discards every move, and the address that held them. It could leave a step for the browser's Back.
-3. **Should the address hold the filters?** A reload keeps the farm and the moves, but loses the filters, the zoom and the place in a film.
-
 ## Using it
 
 - **Press a speck** to put its copy on the desk. A press reaches 11 pixels, or just past a farm's rim once that's further. Once specks are 5 pixels wide, it picks the nearest lit farm within reach. From further away, it picks the lit one with the most descendants. If none there is lit, it picks a dimmed one in the same way. The beads lead back through the copies that it came from.
-- **Drag the comma,** or move it with the arrow keys, and the lamps change in every house descended from that copy. *Put back* undoes all your moves.
+- **Drag the comma,** or move it with the arrow keys, and the lamps change in every house descended from that copy. *Put back* undoes all your moves, and can't itself be undone. If you take them back by hand, the order can matter (see *Taking back several moves*).
 - **Zoom in** by wheel, pinch or buttons. A speck becomes a farmhouse as it stands in 1928, and then its film begins. *Watch its forty years* flies straight there, and Escape leaves. The speaker button wakes the pianist.
 - **Move the comma during a film,** or press *Put back*, to see the same moment of another life (see *A film's place*).
 - **Filter** by what happened, or search for whom Rose took in, by name or description, whatever the articles and punctuation. Each number is how many farms would be lit with that choice on, and *Watch one* goes to the next of them.
 - **Leave the search field** with words typed and nobody picked, and it picks the first guest that they match. If they match nobody, or have no letter in them, it's emptied. The press that left it still does its own job, with that guest counted. Zooming into a film leaves it too.
 - On the canvas, the arrows, +, - and 0 move the view, and Enter picks the farm in the middle. Keys that come with Alt, Ctrl or Cmd are left to the browser.
 - Point at a name on the desk, or tab to it, to learn who that is.
-- The address holds the chosen farm and your moved commas, so you can send it to someone.
+- The address holds the chosen farm and your moved commas, so you can send it to someone. It doesn't hold the filters, the zoom or the place in a film, so a reload loses those. There's no limit on its moves, and opening it takes about 5 ms for each.
 
 ## The rules that it keeps
 
@@ -40,7 +34,7 @@ It's written in Stet, whose pages are experimental, and has been tried only in C
 
 The proofs are about the plain functions in site/src/rules, film/cards.stet, film/reel.stet and orchard/ripple.stet. They stop where the page's vars and views call those functions, so what's passed in and what's drawn is only tested, on a few farms. Apart from the address's reader, they say nothing about a call that panics. Where the compiler can't show that the page passes a real copy's number, or a comma for every copy, that's checked at run time.
 
-The orchard's layout, the camera, which farm a press picks and the timing within a scene are only tested. Each scene's weather is tested against its card, and each puppet has its own hat, but no test looks at how they're drawn. The piano's notes are tested, but nobody has listened to it. Opening an address takes about 5 ms for each move in it, and there's no limit on how many it has.
+The orchard's layout, the camera, which farm a press picks and the timing within a scene are only tested. Each scene's weather is tested against its card, and each puppet has its own hat, but no test looks at how they're drawn. The piano's notes are tested, but nobody has listened to it.
 
 **Reshaping a tree changes who descends from whom,** since the sources come out of the layout's floating-point sums. site/src/sent_addresses.tests has fingerprints of all 100,000 sources and commas and all 300,000 lives, and fails if a change would give a sent address another meaning. It leaves the cards' wording free.
 
