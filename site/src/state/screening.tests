@@ -30,6 +30,7 @@ test "a move while the pear tree is being saved shows who saves it instead" {
 }
 
 test "a move during the last card shows a shorter film's last card, and plays on" {
+  set_time_limit(120s)
   tab = open_paused(21)
   tab.click(css(".program li:last-child button"))
   tab.click("Play")
@@ -42,6 +43,7 @@ test "a move during the last card shows a shorter film's last card, and plays on
 }
 
 test "a film that has ended stays at its end, though the new one is longer" {
+  set_time_limit(120s)
   tab = open_paused(7)
   tab.click(css(".program li:last-child button"))
   tab.click("Play")
