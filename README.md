@@ -14,11 +14,12 @@ It's written in Stet, whose pages are experimental, and has been tried only in C
 - **Drag the comma,** or move it with the arrow keys, and the lamps change in every house descended from that copy. *Put back* undoes all your moves, and can't itself be undone. If you take them back by hand, the order can matter (see *Taking back several moves*).
 - **Zoom in** by wheel, pinch or buttons. A speck becomes a farmhouse as it stands in 1928, and then its film begins. *Watch its forty years* flies straight there, and Escape leaves. The speaker button wakes the pianist.
 - **Move the comma during a film,** or press *Put back*, to see the same moment of another life (see *A film's place*).
+- ***Its three lives*** opens a sheet with all that the comma could make of this farm, and what moving it would cost (see *The sheet*).
 - **Filter** by what happened, or search for whom Rose took in, by name or description, whatever the articles and punctuation. Each number is how many farms would be lit with that choice on, and *Watch one* goes to the next of them.
-- **Leave the search field** with words typed and nobody picked, and it picks the first guest that they match. If they match nobody, or have no letter in them, it's emptied. The press that left it still does its own job, with that guest counted. Zooming into a film leaves it too.
+- **Leave the search field** with words typed and nobody picked, and it picks the first guest that they match. If they match nobody, or have no letter in them, it's emptied. If you had moved to a guest with the arrows, it picks that one instead, even from an empty field or in place of an earlier pick. Typing on, or closing the list with Escape, forgets the arrows. The press that left it still does its own job, with that guest counted. Zooming into a film leaves it too.
 - On the canvas, the arrows, +, - and 0 move the view, and Enter picks the farm in the middle. Keys that come with Alt, Ctrl or Cmd are left to the browser.
 - Point at a name on the desk, or tab to it, to learn who that is.
-- The address holds the chosen farm and your moved commas, so you can send it to someone. It doesn't hold the filters, the zoom or the place in a film, so a reload loses those. There's no limit on its moves, and opening it takes about 5 ms for each.
+- The address holds the chosen farm, your moved commas and whether the sheet is open, so you can send it to someone. It doesn't hold the filters, the zoom or the place in a film, so a reload loses those. There's no limit on its moves, and opening it takes about 5 ms for each.
 
 ## The rules that it keeps
 
@@ -37,6 +38,17 @@ The proofs are about the plain functions in site/src/rules, film/cards.stet, fil
 The orchard's layout, the camera, which farm a press picks and the timing within a scene are only tested. Each scene's weather is tested against its card, and each puppet has its own hat, but no test looks at how they're drawn. The piano's notes are tested, but nobody has listened to it.
 
 **Reshaping a tree changes who descends from whom,** since the sources come out of the layout's floating-point sums. site/src/sent_addresses.tests has fingerprints of all 100,000 sources and commas and all 300,000 lives, and fails if a change would give a sent address another meaning. It leaves the cards' wording free.
+
+### The sheet
+
+It has a column for each reading, with the farm as it stands in 1928, and a row for each part of the story that any of the three lives has. A card that's the same in all three is shown once. On a narrow screen a row's cards are stacked, each under its sentence.
+
+- **It tells the truth.** Once you move the comma to a column, the film has just that column's cards, and just as many farms have gained and lost each thing as its forecast said.
+- **Looking changes nothing.** Opening and closing it leaves every comma, filter and count, the view of the orchard and a film's place as they were.
+- A forecast covers this copy and all its descendants, as their commas now lie. Every number counts farms, and only the line about farms lit and dimmed heeds the filters.
+- Pressing a card of the present life plays the film from that card, even if it was paused.
+- A film waits silently under the sheet, and moves meanwhile keep its place, as in a paused film.
+- *Close*, Escape or a second press of *Its three lives* closes it. So does whatever starts a film, seeks in one or leaves one. A bead starts its farm's film if another is under the sheet, so it closes the sheet then, and not otherwise.
 
 ### A film's place
 
@@ -62,6 +74,8 @@ For instance, move No. 21 and then its ancestor No. 7 to after Ann, which carrie
 - A clerk who slips moves the comma one or two places on from where he found it, going round, and does so whatever he's given. That's why a move changes *every* descendant, even one past a slip or one whose comma you had moved yourself.
 - A room counts as given to “someone left out” if any heir gives it to one of the family who didn't inherit. Rose takes in strangers too, whom only her own search finds.
 - A pear tree that's replanted hasn't survived. A steward who dies keeps their lamp, since Rose goes on lighting it.
+- Where there are two grown heirs, one runs the farm, and the card that announces the scheme says what the other thinks of it.
+- The puppets' names are at least 10 pixels high on any screen, and never overlap.
 - If the device asks for reduced motion, there are no flights, ripples or flicker.
 
 ## The code
