@@ -46,6 +46,7 @@ li { margin: 0 }
 li button {
   display: flex;
   align-items: baseline;
+  justify-content: start;
   gap: 0.6rem;
   width: 100%;
   padding: 0.35rem 0.5rem;

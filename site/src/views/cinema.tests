@@ -189,6 +189,15 @@ test "the program scrolls to the scene that's playing" {
   expect tab.bounding_box(css(".program li:last-child")).overlaps(tab.bounding_box(css(".program")))
 }
 
+test "a one-line card in the program is in line with the rest" {
+  tab = open_still("/?copy=274&view=film")
+  tab.click("Pause")
+  tab.resize(600, 900)
+  boxes = tab.bounding_boxes(css(".program li span"))
+  expect boxes.any(box => box.height < 25.0) and boxes.any(box => box.height > 25.0)
+  expect boxes.all(box => box.x == boxes[0].x)
+}
+
 test "the piano is silent until it's asked for, and the film goes on with it" {
   tab = open_film()
   expect tab.attribute("Piano", "aria-pressed") == "false"
