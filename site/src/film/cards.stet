@@ -18,6 +18,15 @@ pub fn words(fate: Fate, scene: Scene) -> Text {
 
   claim if scene == :parting { true_partings[Int(fate.comma)].has(result) }
 
+  // The scheme's card names both grown heirs, if there are two.
+  claim if scene == :venture {
+    result.starts_with("{fate.steward.called} has a great scheme.") and every heir: Person {
+      if will.inherits(fate.comma, heir) and heir != fate.steward and heir != :rose {
+        result.ends_with(" {heir.called} {opinion(heir, fate.venture)}")
+      }
+    }
+  }
+
   // The last has the tree that the film left, and remembers just those who were given a room.
   claim if scene == :finale {
     result.starts_with(
@@ -58,7 +67,7 @@ pub fn words(fate: Fate, scene: Scene) -> Text {
     :reading =>
       "The will is read under the pear tree. The farm goes to {roll_call(will.heirs(fate.comma))}."
     :parting => parting(fate.comma, telling)
-    :venture => "{steward} has a great scheme. {scheme(fate.venture)}"
+    :venture => announcement(fate)
     :letter => "A letter from {wanderer}, who {news(fate.wanderer, telling)}"
     :success => "The scheme pays! {success(fate.venture)}"
     :failure => "The scheme fails. {failure(fate.venture)}"
@@ -103,6 +112,13 @@ const true_partings: List<List<Text>> =
 const partings: List<Text> =
   Comma.all.flat_map(comma => Telling.all.map(telling => "{parting(comma, telling)}"))
 
+fn announcement(fate: Fate) -> Text {
+  plan = "{fate.steward.called} has a great scheme. {scheme(fate.venture)}"
+  other = will.heirs(fate.comma).first_where(heir => heir != fate.steward and heir != :rose)
+    else return plan
+  "{plan} {other.called} {opinion(other, fate.venture)}"
+}
+
 table scheme(venture: Venture) -> Str {
   :sheep     => "It is sheep."
   :geese     => "Geese, which need nothing but grass and an enemy."
@@ -110,6 +126,18 @@ table scheme(venture: Venture) -> Str {
   :windmill  => "A windmill, built from a picture of one."
   :racehorse => "A racehorse named Codicil, who is certain to win."
   :tower     => "A ruined tower, quite new, at sixpence a look."
+}
+
+// Each of them hears of only two schemes. Mary Ann Lee shares the farm with nobody but Rose.
+table opinion(heir: Person, venture: Venture) -> Str {
+  :mary     | :windmill  => "asks what the picture cost."
+  :mary     | _          => "approves of the wages."
+  :mary_ann | :racehorse => "thinks he has a kind face, and sings to him."
+  :mary_ann | _          => "is delighted, and has a lullaby for each."
+  :ann_lee  | :sheep     => "thinks them poorly designed, and starts on a shearing engine."
+  :ann_lee  | _          => "says that she could build something quieter."
+  _         | :bees      => "is all for anything that does the work."
+  _         | _          => "likes the odds, and bets on the geese."
 }
 
 table success(venture: Venture) -> Str {

@@ -51,8 +51,8 @@ test "a card names only those whom its scene is about, so no heir leaves or begs
   for fate in many_fates() {
     for scene in story.scenes(fate) {
       about: List<Person> = match scene {
-        :reading => will.heirs(fate.comma)
-        :venture | :funeral | :dance => [fate.steward]
+        :reading | :venture => will.heirs(fate.comma)
+        :funeral | :dance => [fate.steward]
         :letter | :knock | :too_proud => [fate.wanderer]
         :turned_away => [fate.steward, fate.wanderer]
         :room_given(guest) => [fate.steward, guest]
@@ -65,6 +65,21 @@ test "a card names only those whom its scene is about, so no heir leaves or begs
       expect named_in(card) == Set.of(about.filter(who => who.is_family and who != :rose))
     }
   }
+}
+
+test "the other heir has a word about the scheme, and Mary Ann Lee has nobody to hear from" {
+  expect Comma.all.map(comma => words(fate_of(273, comma), :venture)) == [
+    "Mary has a great scheme. It is sheep. Ann Lee thinks them poorly designed, and starts on a shearing engine.",
+    "Mary Ann has a great scheme. Bees, who will work for nothing and never read a will. Lee is all for anything that does the work.",
+    "Mary Ann Lee has a great scheme. A racehorse named Codicil, who is certain to win.",
+  ]
+}
+
+test "no two heirs say the same of a scheme, and none says the same of two" {
+  shared = many_fates().filter(fate => fate.comma != :after_lee)
+  schemes = Set.of(shared.map(fate => (fate.steward, fate.venture)))
+  last_words = Set.of(shared.map(fate => "{words(fate, :venture).cut_last(' ').1 else ""}"))
+  expect schemes.size == 8 and last_words.size == 8
 }
 
 fn parting_openings(comma: Comma) -> Set<Text> {
