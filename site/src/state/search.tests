@@ -68,6 +68,52 @@ test "a guest who is picked from further down the list stays picked when the fie
   expect asked(tab) == second
 }
 
+test "Tab picks the guest whom the arrows moved to, and otherwise the first match" {
+  set_time_limit(120s)
+  tab = open_still("/")
+  tab.type(field, "Mary")
+  tab.press("down")
+  tab.press("tab")
+  expect asked(tab) == ("Mary Ann", "9,197")
+  tab.type(field, "Mary")
+  tab.press("tab")
+  expect asked(tab) == ("Mary", "8,621")
+}
+
+test "the arrows count in an empty field, and in place of a guest who was picked" {
+  set_time_limit(120s)
+  tab = open_still("/")
+  tab.click(field)
+  expect tab.count(role(:option)) == 9
+  tab.press("tab")
+  expect asked(tab) == ("", "100,000")
+  for guest in ["Lee", "Ann Lee"] {
+    tab.click(field)
+    tab.press("down")
+    tab.click(field)
+    expect tab.texts(css("[aria-selected=true] .guest > span")) == [guest]
+    tab.press("tab")
+    expect tab.value(field) == guest
+  }
+}
+
+test "typing on, Escape or Clear filters forgets where the arrows were" {
+  set_time_limit(120s)
+  tab = open_still("/")
+  tab.type(field, "Mar")
+  tab.press("down")
+  tab.press("y")
+  tab.press("tab")
+  expect asked(tab) == ("Mary", "8,621")
+  tab.type(field, "Le")
+  for key in ["down", "escape", "tab"] { tab.press(key) }
+  expect asked(tab) == ("Lee", "9,437")
+  tab.press_in(field, "up")
+  tab.fire_event("Clear filters", "click")
+  tab.press("tab")
+  expect asked(tab) == ("", "100,000")
+}
+
 // A finger's tap on the canvas is heard before the focus moves. The wheel starts a film, which
 // takes the field away with no blur. Some browsers leave the focus where it is when a button is
 // pressed.
@@ -121,13 +167,16 @@ test "however the field is left, the page ends up as if the guest had been picke
     :tap_farm(39_999),
     :wheel,
   ]
+  (words, key) = each(("c", "l"), ("Mary", "down"))
   tab = open_still("/?copy=1")
   for way in ways {
-    tab.type(field, "cl")
+    tab.type(field, words)
+    tab.press(key)
     tab.press("enter")
     picked_first = after_leaving(tab, way)
     start_over(tab)
-    tab.type(field, "cl")
+    tab.type(field, words)
+    tab.press(key)
     expect (way, after_leaving(tab, way)) == (way, picked_first)
     start_over(tab)
   }

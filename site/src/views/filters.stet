@@ -1,6 +1,6 @@
 // The filters. Beside each is the number of farms that would be lit with it on.
 import icons { Icon }
-import widgets/combobox { Combobox }
+import widgets/combobox
 import ../rules/census { Wish }
 import ../rules/people
 import ../rules/will { Comma }
@@ -76,20 +76,45 @@ view Choice(wish: Wish, label: Str) {
   </label>
 }
 
+// This is a Combobox put together from its pieces, since a whole one doesn't say where its arrows
+// are.
 view GuestSearch() {
-  <Combobox
+  live offered = people.guests_matching(search.guest_words)
+  live list = combobox.choices(@offered, mode: :auto_highlight, on.pick: search.pick_guest(value))
+
+  fn press(event: KeyEvent) {
+    if @list.press(event) {
+      search.move_to_guest(
+        if @list.is_showing { @list.active.map(at => @offered[at]) } else { none }
+      )
+    }
+  }
+
+  <input
+    type="text"
+    role="combobox"
+    autocomplete="off"
     aria-label="Whom Rose took in"
+    aria-autocomplete="list"
+    aria-expanded={@list.is_showing}
+    aria-controls={@list.id}
+    aria-activedescendant={@list.active_id}
     placeholder="Lee? A foundling? The clerk?"
-    mode={:auto_highlight}
-    no_options="Nobody like that came up the lane."
-    text={search.guest_words}
-    options={people.guests_matching(search.guest_words)}
-    on.input={search.type_guest(value)}
-    on.pick={search.pick_guest(value)}
-    on.blur={search.settle_guest()}
-  >
+    value={search.guest_words}
+    on.input={
+      search.type_guest(value)
+      @list.start_over()
+    }
+    on.click={@list.open()}
+    on.keydown={press(event)}
+    on.blur={
+      @list.close()
+      search.settle_guest()
+    }
+  />
+  <combobox.Listbox list={@list} no_options="Nobody like that came up the lane.">
     view row(guest) { <Guest guest={guest}/> }
-  </Combobox>
+  </combobox.Listbox>
 }
 
 view Guest(guest: people.Person) {
