@@ -9,6 +9,7 @@ import ../vector { Vector }
 import ./farmhouse
 import ./ink { Pen }
 import ./landscape
+import ./names
 import ./pear_tree
 import ./puppets
 import ./reel { Instant }
@@ -19,9 +20,15 @@ import ./weather
 // How far the ground is below the middle of the picture.
 pub const horizon = 170.0
 
+// A close shot lowers it by as much as this.
+const deepest_dip = 70.0
+
 // Where the picture falls, in pixels. `scale` is the size of one of the film's units, and `iris` is
 // the radius of the circle that shows.
 pub data Screen { middle: Vector, scale: F64, iris: F64, flickers: Bool }
+
+// How many pixels below the picture's middle it takes to show the ground and the names on it.
+pub fn least_depth(scale: F64) -> F64 { (horizon + deepest_dip) * scale + names.least_depth }
 
 pub fn project(pen: Pen, screen: Screen, fate: Fate, frame: Int) {
   instant = reel.instant(frame, story.scenes(fate).size)
@@ -33,14 +40,18 @@ pub fn project(pen: Pen, screen: Screen, fate: Fate, frame: Int) {
 
     // Old film doesn't sit still in the gate.
     weave = if screen.flickers { 0.7 * luck.wobble(frame, 0) } else { 0.0 }
-    ink.place(pen, Vector(0.0, horizon + weave), () => draw_scene(pen, fate, instant, frame))
+    ink.place(
+      pen,
+      Vector(0.0, horizon + weave),
+      () => draw_scene(pen, fate, instant, frame, screen.scale),
+    )
     shade(pen, 0.93 * instant.card)
     if screen.flickers { draw_wear(pen, frame) }
     draw_vignette(pen, radius)
   }, size: screen.scale)
 }
 
-fn draw_scene(pen: Pen, fate: Fate, instant: Instant, frame: Int) {
+fn draw_scene(pen: Pen, fate: Fate, instant: Instant, frame: Int, scale: F64) {
   scenes = story.scenes(fate)
   (scene, time) = (scenes[instant.scene], instant.action)
   played = if time < staging.turning_point { instant.scene } else { instant.scene + 1 }
@@ -49,7 +60,9 @@ fn draw_scene(pen: Pen, fate: Fate, instant: Instant, frame: Int) {
   tint = tints.of_reading(fate.comma)
   seconds = F64(frame) / F64(reel.frames_a_second)
 
-  aim(pen, shot.framing, time)
+  // The camera creeps in during each scene.
+  zoom = shot.framing.zoom + 0.05 * time
+  aim(pen, shot.framing.x, zoom)
   landscape.draw_distance(pen, tint, shot.daylight, seconds)
   weather.draw(pen, weather.during(scene, fate.peril), shot.weather_strength, seconds)
   for actor in shot.cast { puppets.draw(pen, actor, story.year(fate, scene)) }
@@ -62,15 +75,14 @@ fn draw_scene(pen: Pen, fate: Fate, instant: Instant, frame: Int) {
   if homestead.has_grave or scene == :funeral { landscape.draw_grave(pen, staging.grave) }
   pear_tree.draw(pen, homestead.pear_tree, lean: shot.tree_lean + 0.008 * seconds.sin())
   farmhouse.draw(pen, homestead, tint)
-  puppets.draw_names(pen, shot.cast, tint)
+  names.draw(pen, shot.cast, tint, scale * zoom)
 }
 
-// The camera creeps in during each scene, and the closer it is, the less ground it shows.
-fn aim(pen: Pen, framing: staging.Framing, time: F64) {
-  zoom = framing.zoom + 0.05 * time
-  pen.translate(0, min(70.0, 170.0 * (zoom - 1.0)))
+// The closer the camera is, the less ground it shows.
+fn aim(pen: Pen, x: F64, zoom: F64) {
+  pen.translate(0, min(deepest_dip, 170.0 * (zoom - 1.0)))
   pen.scale(zoom, zoom)
-  pen.translate(-framing.x, 0)
+  pen.translate(-x, 0)
 }
 
 fn shade(pen: Pen, darkness: F64) {

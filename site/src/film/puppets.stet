@@ -109,15 +109,3 @@ fn draw_figure(pen: Pen, actor: Actor, is_child: Bool) {
 }
 
 fn limb(angle: F64) -> Vector { Vector(angle.sin(), angle.cos()) * 16.0 }
-
-// Writes the family's names on the ground beneath them, in two rows so that neighbors don't
-// collide.
-pub fn draw_names(pen: Pen, cast: [Actor], tint: Tint) {
-  pen.font = "italic 13px Georgia, 'Liberation Serif', serif"
-  pen.text_align = :center
-  for place, actor in cast {
-    if not actor.who.is_family or farmhouse.hides(actor.x) { continue }
-    pen.fill_style = (if actor.who == :rose { tints.rose } else { tint }).css(light: 0.9)
-    pen.fill_text(actor.who.called, actor.x, 20 + 14 * (place % 2))
-  }
-}

@@ -12,6 +12,9 @@ import ../state/search
 import ../state/viewpoint
 import ../vector { Vector }
 
+// A film's controls cover this many pixels at the foot of the canvas.
+const controls_height = 40.0
+
 var canvas: HTMLCanvasElement? = none
 var orchard_painter = Painter(estate.orchard)
 
@@ -68,10 +71,15 @@ fn paint_orchard(pen: Pen) {
 fn paint_film(pen: Pen) {
   camera = viewpoint.camera
   closed = cameos.radius * camera.scale
+  scale = closed / cameos.film_radius
+
+  // In a low frame the picture rises as it opens, to keep the puppets' names above the controls.
+  rise =
+    screening.iris * max(0.0, projector.least_depth(scale) + controls_height - camera.frame.y / 2.0)
   screen = Screen {
-    middle: camera.to_screen(estate.orchard.plots[estate.chosen].at),
-    scale: closed / cameos.film_radius,
-    iris: closed + screening.iris * (camera.frame.length() / 2.0 + 1.0 - closed),
+    middle: camera.to_screen(estate.orchard.plots[estate.chosen].at) - Vector(0.0, rise),
+    scale,
+    iris: closed + rise + screening.iris * (camera.frame.length() / 2.0 + 1.0 - closed),
     flickers: not motion.is_reduced(),
   }
 
