@@ -111,28 +111,31 @@ pub proof fn parts_come_in_order(fate: Fate) {
   }
 }
 
-// Scenes that share a year here happen on the same night.
-table earliest_year(scene: Scene) -> Int {
-  :reading or :parting                   => first_year
-  :venture                               => 1890
-  :letter                                => 1893
-  :success or :failure                   => 1896
-  :room_given(_)                         => 1900
-  :courtship                             => 1904
-  :peril or :pear_saved(_) or :pear_lost => 1909
-  :war                                   => 1914
-  :rose_takes_in(guest)                  => if guest.is_family { 1922 } else { 1916 }
-  :funeral or :dance                     => 1919
-  :knock or :turned_away or :too_proud   => 1922
-  :replanting                            => 1925
-  :finale                                => last_year
+// Parts that share a year here happen on the same night.
+table earliest_year(part: Part) -> Int {
+  :reading or :parting => first_year
+  :venture => 1890
+  :letter => 1893
+  :fortune => 1896
+  :lodger => 1900
+  :courtship => 1904
+  :peril or :pear_tree => 1909
+  :war => 1914
+  :stranger => 1916
+  :gathering => 1919
+  :knock or :answer => 1922
+  :replanting => 1925
+  :finale => last_year
 }
 
-pub fn year(fate: Fate, scene: Scene) -> Int {
-  earliest = earliest_year(scene)
-  is_fixed = scene is :reading | :parting | :war | :finale
-  if is_fixed { earliest } else { earliest + luck.below(fate.id, earliest, 3) }
+// A part comes in the same year in each of a copy's lives.
+pub fn Part.year_at(self, id: Int) -> Int {
+  earliest = earliest_year(self)
+  is_fixed = self is :reading | :parting | :war | :finale
+  if is_fixed { earliest } else { earliest + luck.below(id, earliest, 3) }
 }
+
+pub fn year(fate: Fate, scene: Scene) -> Int { scene.part().year_at(fate.id) }
 
 pub type PearTree = standing | stump | sapling
 
