@@ -21,7 +21,7 @@ pub fn fates_of(commas: [Comma]) -> List<Fate> {
 }
 
 // What someone who watched these scenes would say had happened.
-spec fn is_seen(wish: Wish, comma: Comma, film: [Scene]) -> Bool {
+pub spec fn is_seen(wish: Wish, comma: Comma, film: [Scene]) -> Bool {
   match wish {
     :reading(wanted) => comma == wanted
     :pear_survived => not film.has(:pear_lost)

@@ -114,18 +114,18 @@ pub proof fn parts_come_in_order(fate: Fate) {
 // Parts that share a year here happen on the same night.
 table earliest_year(part: Part) -> Int {
   :reading or :parting => first_year
-  :venture => 1890
-  :letter => 1893
-  :fortune => 1896
-  :lodger => 1900
-  :courtship => 1904
+  :venture             => 1890
+  :letter              => 1893
+  :fortune             => 1896
+  :lodger              => 1900
+  :courtship           => 1904
   :peril or :pear_tree => 1909
-  :war => 1914
-  :stranger => 1916
-  :gathering => 1919
-  :knock or :answer => 1922
-  :replanting => 1925
-  :finale => last_year
+  :war                 => 1914
+  :stranger            => 1916
+  :gathering           => 1919
+  :knock or :answer    => 1922
+  :replanting          => 1925
+  :finale              => last_year
 }
 
 // A part comes in the same year in each of a copy's lives.
