@@ -2,6 +2,7 @@
 import widgets/tooltips
 import ./state/address
 import ./state/screening
+import ./state/sheet
 import ./views/cinema { Program }
 import ./views/desk { Desk }
 import ./views/filters { Filters, Found }
@@ -9,8 +10,14 @@ import ./views/stage { Stage }
 
 task open_address { address.follow() }
 
+// A key that's held down to close the sheet mustn't go on to leave the film.
+fn escape(event: KeyEvent) {
+  if event.repeat { return }
+  if sheet.is_open { sheet.close() } else { screening.leave() }
+}
+
 view Page() {
-  <main class="dark" on.keydown.escape={screening.leave()}>
+  <main class="dark" on.keydown.escape={escape(event)}>
     <header>
       <h1>"And " <em>"Rose"</em></h1>
       <p>

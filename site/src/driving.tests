@@ -4,7 +4,7 @@ import ./orchard/camera { Camera }
 import ./orchard/planting
 import ./vector { Vector }
 
-pub fn canvas() -> Text { css(".stage canvas") }
+pub fn canvas() -> Text { css(".stage > canvas") }
 
 // Opens the page with its animations turned off, so that each step's result shows at once.
 pub fn open_still(address: Str) -> BrowserTab {
@@ -12,6 +12,12 @@ pub fn open_still(address: Str) -> BrowserTab {
   tab.set_reduced_motion(true)
   tab.visit(address)
   wait(50ms)
+  tab
+}
+
+pub fn open_sheet(address: Str) -> BrowserTab {
+  tab = open_still(address)
+  tab.click("Its three lives")
   tab
 }
 

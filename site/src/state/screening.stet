@@ -7,6 +7,7 @@ import ../rules/story
 import ../vector { Vector }
 import ./estate
 import ./search
+import ./sheet
 import ./viewpoint
 
 // Zooming in past this share of a close-up starts a film, and leaving one backs out to the second.
@@ -35,7 +36,7 @@ live farm = estate.orchard.plots[estate.chosen].at
 pub live iris = ease(viewpoint.camera.closeness(), doorstep, 0.99)
   * (1.0 - ease(viewpoint.camera.middle.distance_to(@farm), 0.05, 0.6))
 
-pub live is_running = @is_watching and @is_playing and @iris == 1.0
+pub live is_running = @is_watching and @is_playing and @iris == 1.0 and not sheet.is_open
 
 pub fn watch(id: Int) {
   // The program takes the search field's place, and a field that's removed gets no blur.
@@ -52,6 +53,7 @@ pub fn watch(id: Int) {
 
 pub fn leave() {
   if not @is_watching { return }
+  sheet.close()
   @is_watching = false
   close_up = Camera.close_up(viewpoint.camera.frame, @farm)
   zoom = min(lane, viewpoint.camera.closeness())
@@ -86,6 +88,7 @@ pub fn zoom_by(factor: F64) {
   target = if from.sees(@farm, 0.0) { @farm } else { from.middle }
   to = from.steered(from.to_screen(target), Vector {}, factor)
   if to.closeness() > doorstep { return watch(estate.orchard.nearest_to(target)) }
+  sheet.close()
   @is_watching = false
   viewpoint.fly_to(to, if factor == 0.0 { 1.6 } else { 0.5 })
 }
@@ -95,8 +98,12 @@ pub fn seek(to: Int) {
   show_stage()
 }
 
-// On a phone, the button that was pressed may be a screen below the picture.
-fn show_stage() { Window.scroll_into_view("stage") }
+fn show_stage() {
+  sheet.close()
+
+  // On a phone, the button that was pressed may be a screen below the picture.
+  Window.scroll_into_view("stage")
+}
 
 pub fn play_or_pause() {
   @is_playing = not @is_playing

@@ -47,7 +47,10 @@ dd span::before {
 .heirs span::before { background: currentColor; box-shadow: 0 0 8px currentColor }
 .left-out { color: var(--pewter) }
 
-.go { margin-top: 0.6rem }
+.ways { display: flex; flex-wrap: wrap; gap: 0.4rem; margin-top: 0.6rem }
+
+/* It's as wide as its longer label, so that a film never makes the row wrap. */
+.go { flex-basis: 12.25rem }
 
 .ancestry { flex-wrap: nowrap; gap: 0 }
 
@@ -70,5 +73,5 @@ dd span::before {
   .reading { flex: 1 1 17rem; max-width: 28rem }
   .heirs { font-size: 1.05rem }
   .left-out { column-gap: 0.5rem; font-size: 0.85rem }
-  .go { width: 100% }
+  .ways > :global(button) { flex-grow: 1 }
 }

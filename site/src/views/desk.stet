@@ -5,6 +5,7 @@ import ../rules/will
 import ../state/estate
 import ../state/screening
 import ./sentence { Sentence }
+import ./three_lives
 
 pub view Desk() {
   <section class="desk reading-{estate.comma.name}" aria-label="The chosen copy">
@@ -35,23 +36,26 @@ pub view Desk() {
         <dt>"Copied via"</dt>
         <dd class="ancestry"><Ancestry/></dd>
       </dl>
-      <button
-        class="go"
-        class.primary={not screening.is_watching}
-        on.click={
-          if screening.is_watching {
-            screening.zoom_by(0.0)
-          } else {
-            screening.watch(estate.chosen)
+      <div class="ways">
+        <button
+          class="go"
+          class.primary={not screening.is_watching}
+          on.click={
+            if screening.is_watching {
+              screening.zoom_by(0.0)
+            } else {
+              screening.watch(estate.chosen)
+            }
           }
-        }
-      >
-        if screening.is_watching {
-          <Icon name={icons.trees}/>"See the whole orchard"
-        } else {
-          <Icon name={icons.film}/>"Watch its forty years"
-        }
-      </button>
+        >
+          if screening.is_watching {
+            <Icon name={icons.trees}/>"See the whole orchard"
+          } else {
+            <Icon name={icons.film}/>"Watch its forty years"
+          }
+        </button>
+        <three_lives.Opener/>
+      </div>
     </div>
   </section>
 }

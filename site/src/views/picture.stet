@@ -9,6 +9,7 @@ import ../state/estate
 import ../state/motion
 import ../state/screening
 import ../state/search
+import ../state/sheet
 import ../state/viewpoint
 import ../vector { Vector }
 
@@ -26,6 +27,7 @@ pub fn attach(element: HTMLCanvasElement) {
 }
 
 task repaint {
+  run while not sheet.is_open
   restart on @canvas is none,
     viewpoint.camera,
     estate.commas,

@@ -52,3 +52,6 @@ canvas.watching { cursor: pointer }
   .hint { bottom: 0.3rem; left: 0.2rem; font-size: 0.72rem }
   .news { top: 0.5rem; left: 0.3rem; max-width: 50%; font-size: 0.85rem; line-height: 1.2 }
 }
+
+.covered canvas { display: none }
+.covered .news { inset: auto auto 0.75rem 50%; translate: -50%; width: max-content; max-width: 90%; background: var(--accent) }

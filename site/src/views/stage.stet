@@ -8,10 +8,12 @@ import ../orchard/pressing
 import ../state/estate
 import ../state/screening
 import ../state/search
+import ../state/sheet
 import ../state/viewpoint
 import ../vector { Vector }
 import ./cinema
 import ./picture
+import ./three_lives
 
 var pointers = gestures.Pointers()
 var taps = gestures.Taps()
@@ -54,7 +56,7 @@ fn turn_wheel(event: PointerEvent) {
 }
 
 pub view Stage() {
-  <section id="stage" class="stage" aria-label="The orchard">
+  <section id="stage" class="stage" class.covered={sheet.is_open} aria-label="The orchard">
     <canvas
       class.watching={screening.is_watching}
       role="img"
@@ -74,7 +76,9 @@ pub view Stage() {
       on.pointercancel={@pointers.cancel(event)}
       on.wheel.prevent={turn_wheel(event)}
     ></canvas>
-    if screening.is_watching {
+    if sheet.is_open {
+      <three_lives.Sheet/>
+    } else if screening.is_watching {
       <cinema.TitleCard/>
       <cinema.Controls/>
     } else {

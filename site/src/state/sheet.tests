@@ -1,0 +1,129 @@
+// How the sheet gets on with the orchard and the film that are under it.
+import test_tabs { BrowserTab, css, wait }
+import ../driving { canvas, open_sheet, open_still, reading_shown }
+
+with test_tabs
+
+const slider = "The forty years"
+
+fn shows_sheet(tab: BrowserTab) -> Bool { tab.is_visible(css(".lives")) }
+
+fn play_the_furs() -> BrowserTab {
+  tab = open_still("/?view=film")
+  tab.set_frame_rate(4)
+  tab.click(css(".program button", showing: "wraps it in her furs"))
+  tab
+}
+
+// All of the page's words, and a line of pixels across its canvas.
+fn all_that_shows(tab: BrowserTab) -> (Text, Text, List<test_tabs.TestColor>) {
+  pixels = List.filled_by(80, step => tab.color_at(canvas(), 10.0 * F64(step), 300.0))
+  (tab.address(), tab.screen(), pixels)
+}
+
+test "looking changes nothing, however the sheet is closed" {
+  set_time_limit(120s)
+  tab = open_still("/?copy=21&moved=7.Ann")
+  tab.click("The pear tree survived")
+  tab.click("Zoom in")
+  if each(false, true) {
+    tab.click("Watch its forty years")
+    tab.click("Pause")
+    tab.type(slider, "1610")
+  }
+
+  wait(5s)
+  before = all_that_shows(tab)
+  for way in ["Close", "escape", "Its three lives"] {
+    tab.click("Its three lives")
+    expect shows_sheet(tab) and not tab.is_visible(canvas())
+    wait(2s)
+    if way == "escape" { tab.press(way) } else { tab.click(way) }
+    expect all_that_shows(tab) == before
+  }
+}
+
+test "the orchard shows a move that was made while it was covered, in a window that was resized" {
+  set_time_limit(120s)
+  tab = open_sheet("/")
+  tab.press_in("The comma", "left")
+  tab.resize(1400, 900)
+  tab.press("escape")
+  wait(50ms)
+  expect reading_shown(tab, 20) == "blue" and tab.is_focused("The comma")
+}
+
+test "a film waits under the sheet, and then plays on or stays paused in the same part" {
+  set_time_limit(120s)
+  tab = play_the_furs()
+  wait(1s)
+  frame = tab.value(slider)
+  tab.click("Its three lives")
+  wait(10s)
+  tab.press("escape")
+  expect tab.value(slider) == frame
+  wait(2s)
+  expect tab.value(slider) != frame and tab.has_text(css(".title-card"), "wraps it in her furs")
+
+  tab.click("Pause")
+  tab.click("Its three lives")
+  tab.press_in("The comma", "left")
+  tab.click("Close")
+  wait(10s)
+  expect tab.has_text(css(".title-card"), "Mary Ann keeps a lantern under it all night")
+  expect tab.is_visible("Play")
+}
+
+test "moves over a playing film keep to the part where they began, as in a paused one" {
+  set_time_limit(120s)
+  tab = open_still("/?copy=274&view=film")
+  tab.click(css(".program button", showing: "gives Lee a room"))
+  tab.click("Its three lives")
+  for _ in 0..2 {
+    tab.press_in("The comma", "left")
+    wait(1s)
+  }
+
+  tab.click("Close")
+  expect tab.has_text(css(".title-card"), "Mary gives Mary Ann Lee a room")
+    and tab.is_visible("Pause")
+}
+
+test "whatever starts a film, seeks in one or leaves one closes the sheet" {
+  set_time_limit(120s)
+  tab = open_still("/")
+  steps: List<(Text, Text)> = [
+    ("Watch its forty years", "/?copy=7&view=film"),
+    (css("#scene-3 button"), "/?copy=7&view=film"),
+    ("Copy No. 3", "/?copy=3&view=film"),
+    ("Watch another", "/?copy=4&view=film"),
+    ("See the whole orchard", "/?copy=4&view=orchard"),
+    ("Watch one", "/?copy=5&view=film"),
+  ]
+  for (control, address) in steps {
+    tab.click("Its three lives")
+    expect shows_sheet(tab)
+    tab.click(control)
+    expect not shows_sheet(tab) and tab.address() == address
+  }
+}
+
+test "one Escape does one thing: it closes the search's list, calls off a drag or closes the sheet" {
+  set_time_limit(120s)
+  tab = open_sheet("/")
+  tab.type("Whom Rose took in", "Lee")
+  tab.press("escape")
+  expect shows_sheet(tab)
+  tab.point_at("The comma", 20.0, 30.0)
+  tab.pointer_down()
+  tab.press("escape")
+  tab.pointer_up()
+  expect shows_sheet(tab) and not tab.is_visible(css(".put-back"))
+
+  tab.click("Watch its forty years")
+  tab.click("Its three lives")
+  tab.key_down("escape")
+  tab.key_repeat("escape")
+  tab.key_up("escape")
+  expect not shows_sheet(tab) and tab.is_visible("Pause")
+}
