@@ -40,8 +40,10 @@ pub fn click_farm(tab: BrowserTab, id: Int) {
 
 pub fn reading_shown(tab: BrowserTab, id: Int) -> Text { color_shown(tab, farm_pixel(tab, id)) }
 
-pub fn color_shown(tab: BrowserTab, pixel: Vector) -> Text {
-  TestColor { r, g, b, .. } = tab.color_at(canvas(), pixel.x.floor(), pixel.y.floor())
+pub fn color_shown(tab: BrowserTab, pixel: Vector) -> Text { color_in(tab, canvas(), pixel) }
+
+pub fn color_in(tab: BrowserTab, target: Str, pixel: Vector) -> Text {
+  TestColor { r, g, b, .. } = tab.color_at(target, pixel.x.floor(), pixel.y.floor())
   if r + g + b < 300 { return "dark" }
   if r > g + 60 and b > g { return "rose" }
   if r > b + 40 { "amber" } else if b > r + 50 { "blue" } else { "silver" }

@@ -1,6 +1,10 @@
 // The sheet that sets the chosen farm's three lives side by side.
+import browser
 import icons { Icon }
 import ../film/lives { Row }
+import ../film/still
+import ../rules/fate { Fate, fate_of }
+import ../rules/story
 import ../rules/will { Comma }
 import ../state/estate
 import ../state/sheet
@@ -55,6 +59,10 @@ pub view Sheet() {
               </th>
             }
           </tr>
+          <tr class="outlooks">
+            <td class="margin">{story.last_year}</td>
+            for comma in Comma.all { <Outlook comma={comma}/> }
+          </tr>
         </thead>
         <tbody>
           for row in @rows { <Cards row={row}/> }
@@ -62,6 +70,24 @@ pub view Sheet() {
       </table>
     </div>
   </div>
+}
+
+view Outlook(comma: Comma) {
+  <td class="reading-{comma.name}" class.present={comma == estate.comma}>
+    <div class="outlook">
+      <Still key={estate.chosen} fate={fate_of(estate.chosen, comma)}/>
+    </div>
+  </td>
+}
+
+view Still(fate: Fate) {
+  <canvas
+    width={still.width}
+    height={still.height}
+    role="img"
+    aria-label={still.description(fate)}
+    on.mount={still.draw(element.get_context("2d") else panic("a still has a 2D context"), fate)}
+  ></canvas>
 }
 
 view Cards(row: Row) {

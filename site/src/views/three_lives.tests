@@ -1,5 +1,8 @@
 import test_tabs { BrowserTab, css }
-import ../driving { open_sheet }
+import ../driving { color_in, open_sheet }
+import ../film/farmhouse
+import ../rules/people
+import ../vector { Vector }
 
 with test_tabs
 
@@ -59,6 +62,43 @@ test "once the comma is moved to a column, that's marked, and the film has just 
     expect tab.texts(css(".program time, .program span")) == promised
     expect marked(tab) == [comma.sentence]
   }
+}
+
+// What a still has where the pear tree was, and then the windows of Mary, Mary Ann, Ann Lee, Lee,
+// Mary Ann Lee and Rose.
+fn still_shown(tab: BrowserTab, comma: Comma) -> Text {
+  (trunk, stem) = (Vector(-135.0, -60.0), Vector(-92.3, -22.0))
+  panes = people.family.map(who => farmhouse.window_of(who) + Vector(-8.0, 11.0))
+  picture = css(".reading-{comma.name} canvas")
+  scale = tab.bounding_box(picture).width / F64(still.width)
+  colors = ([trunk, stem] + panes).map(
+    point => color_in(tab, picture, (point * 0.5 + Vector(283.0, 212.0)) * scale)
+  )
+  tree = if colors[0] == "dark" {
+    "tree"
+  } else if colors[1] == "dark" {
+    "sapling"
+  } else {
+    "stump"
+  }
+
+  "{tree}: {colors[2..].join(" ")}"
+}
+
+test "the pictures have each life's tree and lamps, and follow the chosen copy" {
+  tab = open_sheet("/?copy=274")
+  tab.resize(1920, 1000)
+  expect Comma.all.map(comma => still_shown(tab, comma)) == [
+    "sapling: amber dark amber rose rose rose",
+    "tree: dark blue dark blue dark rose",
+    "stump: dark dark dark rose silver rose",
+  ]
+  expect tab.name_of(css(".reading-after_mary canvas"))
+    == "The farm in 1928, with a sapling and 6 lamps"
+  tab.click("Copy No. 1")
+  told = Comma.all.filter(comma => column(tab, comma).any(card => card.ends_with("tree stands.")))
+  drawn = Comma.all.filter(comma => still_shown(tab, comma).starts_with("tree"))
+  expect drawn == told and told != [:after_ann]
 }
 
 test "the keyboard goes into the sheet, and comes back to its button" {
