@@ -51,6 +51,13 @@ pub fn watch(id: Int) {
   viewpoint.fly_to(Camera.close_up(viewpoint.camera.frame, @farm), if is_near { 0.9 } else { 3.0 })
 }
 
+// Plays the chosen farm's film from the card of this part.
+pub fn play_from(part: story.Part) {
+  if @is_watching { show_stage() } else { watch(estate.chosen) }
+  @is_playing = true
+  @place = reel.Place { part, since: 0 }
+}
+
 pub fn leave() {
   if not @is_watching { return }
   sheet.close()

@@ -1,6 +1,7 @@
 // How the sheet gets on with the orchard and the film that are under it.
 import test_tabs { BrowserTab, css, wait }
 import ../driving { canvas, open_sheet, open_still, reading_shown }
+import ../film/reel
 
 with test_tabs
 
@@ -106,6 +107,46 @@ test "whatever starts a film, seeks in one or leaves one closes the sheet" {
     tab.click(control)
     expect not shows_sheet(tab) and tab.address() == address
   }
+}
+
+test "only a card of the present life plays the film, and from that card" {
+  tab = open_sheet("/?copy=100000")
+  tab.set_frame_rate(4)
+  tab.click(css(".lives .reading-after_mary .words", showing: "Rose burns the lawyer’s letters"))
+  expect shows_sheet(tab) and not tab.is_visible(css(".program, .put-back"))
+  tab.click(css(".lives .reading-after_lee .words", showing: "Rose takes in Mary"))
+  expect not shows_sheet(tab) and tab.is_visible("Pause")
+  expect tab.has_text(css(".title-card"), "Rose takes in Mary")
+}
+
+// After Ann, No. 274 lacks two of the sheet's rows.
+test "Enter on any card of the present life, shared or not, plays a paused film from its start" {
+  set_time_limit(120s)
+  tab = open_still("/?copy=274&view=film&moved=274.Ann")
+  for index, card in tab.texts(css(".program span")) {
+    tab.click("Pause")
+    tab.click("Its three lives")
+    expect tab.count(css(".lives tbody button")) == 14
+    tab.press_in(css(".lives button", text: card), "enter")
+    expect tab.texts(css(".title-card p")) == [card] and tab.is_focused("Pause")
+    expect tab.value(slider) == "{reel.card_frame(index)}"
+  }
+}
+
+test "a double click on a card leaves its film playing" {
+  tab = open_sheet("/")
+  tab.double_click(css(".lives button", showing: "The will is read"))
+  expect tab.is_visible("Pause")
+}
+
+test "a card is still the first thing shown after the flight to its farm" {
+  set_time_limit(120s)
+  tab = open_sheet("/")
+  tab.set_reduced_motion(false)
+  tab.set_frame_rate(4)
+  tab.click(css(".lives button", showing: "wraps it in her furs"))
+  expect test_tabs.becomes_true(5s, () => tab.is_visible(css(".title-card")))
+  expect tab.has_text(css(".title-card"), "wraps it in her furs")
 }
 
 test "one Escape does one thing: it closes the search's list, calls off a drag or closes the sheet" {

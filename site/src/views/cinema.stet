@@ -30,6 +30,7 @@ pub view Controls() {
       <Icon name={icons.arrow_left}/>"Orchard"
     </button>
     <button
+      id="play-or-pause"
       class="ghost icon"
       aria-label={
         if screening.is_playing { "Pause" } else if @has_ended { "Play again" } else { "Play" }

@@ -33,6 +33,11 @@ fn tap(event: PointerEvent) {
   if id == estate.chosen { screening.watch(id) } else { estate.choose(id) }
 }
 
+// A card starts its film at the first half of a double click, and the canvas gets the second.
+fn note_tap_on_sheet(event: PointerEvent) {
+  if sheet.is_open { _ = @taps.is_double(event) }
+}
+
 // The keyboard has no pointer, so Enter chooses the farm that's nearest to the middle of the frame.
 fn press(event: KeyEvent) {
   if event.alt or event.ctrl or event.meta { return }
@@ -56,7 +61,13 @@ fn turn_wheel(event: PointerEvent) {
 }
 
 pub view Stage() {
-  <section id="stage" class="stage" class.covered={sheet.is_open} aria-label="The orchard">
+  <section
+    id="stage"
+    class="stage"
+    class.covered={sheet.is_open}
+    aria-label="The orchard"
+    on.pointerup={note_tap_on_sheet(event)}
+  >
     <canvas
       class.watching={screening.is_watching}
       role="img"

@@ -69,4 +69,5 @@ canvas { display: block; width: 100%; height: auto; border-radius: 0.7rem }
 
 .shared { --tint: var(--pewter) }
 .shared .words { padding-block: 0.45rem; font-size: 0.92rem; font-style: italic; background: none; border-style: dashed }
+td button.words:hover { background: color-mix(in srgb, var(--tint) 20%, var(--night)); border-color: var(--tint) }
 .dash { margin: 0; color: var(--tint) }

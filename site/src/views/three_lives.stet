@@ -7,6 +7,7 @@ import ../rules/fate { Fate, fate_of }
 import ../rules/story
 import ../rules/will { Comma }
 import ../state/estate
+import ../state/screening
 import ../state/sheet
 
 const opener_id = "its-three-lives"
@@ -94,12 +95,16 @@ view Cards(row: Row) {
   <tr>
     <th scope="row">{row.year}</th>
     if row.shared() is some(words) {
-      <td class="shared" colspan="3"><p class="words">{words}</p></td>
+      <td class="shared" colspan="3"><PresentCard part={row.part} words={words}/></td>
     } else {
       for comma in Comma.all {
         <td class="reading-{comma.name}" class.present={comma == estate.comma}>
           if row.cards[Int(comma)] is some(words) {
-            <p class="words">{words}</p>
+            if comma == estate.comma {
+              <PresentCard part={row.part} words={words}/>
+            } else {
+              <p class="words">{words}</p>
+            }
           } else {
             <p class="dash" role="img" aria-label="Not in this life">"—"</p>
           }
@@ -107,4 +112,16 @@ view Cards(row: Row) {
       }
     }
   </tr>
+}
+
+view PresentCard(part: story.Part, words: Str) {
+  <button
+    class="plain words"
+    on.click={
+      screening.play_from(part)
+      Window.focus("play-or-pause")
+    }
+  >
+    {words}
+  </button>
 }
