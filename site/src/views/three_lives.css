@@ -38,9 +38,6 @@ tr, td { height: 100% }
 
 .outlooks td { padding-bottom: 0.9rem }
 .outlooks .margin { padding-top: 3.2rem; vertical-align: top }
-.outlook { display: flex; flex-direction: column; gap: 0.5rem; height: 100% }
-canvas { display: block; width: 100%; height: auto; border-radius: 0.7rem }
-.present canvas { box-shadow: 0 0 1.4rem color-mix(in srgb, var(--tint) 30%, transparent) }
 
 .margin, tbody th { color: var(--pewter); font-size: 0.85rem; letter-spacing: 0.1em }
 

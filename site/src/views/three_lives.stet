@@ -1,14 +1,12 @@
 // The sheet that sets the chosen farm's three lives side by side.
-import browser
 import icons { Icon }
 import ../film/lives { Row }
-import ../film/still
-import ../rules/fate { Fate, fate_of }
 import ../rules/story
 import ../rules/will { Comma }
 import ../state/estate
 import ../state/screening
 import ../state/sheet
+import ./outlook { Outlook }
 
 const opener_id = "its-three-lives"
 const lives_id = "lives"
@@ -62,7 +60,9 @@ pub view Sheet() {
           </tr>
           <tr class="outlooks">
             <td class="margin">{story.last_year}</td>
-            for comma in Comma.all { <Outlook comma={comma}/> }
+            for comma in Comma.all {
+              <td class="reading-{comma.name}"><Outlook comma={comma}/></td>
+            }
           </tr>
         </thead>
         <tbody>
@@ -71,24 +71,6 @@ pub view Sheet() {
       </table>
     </div>
   </div>
-}
-
-view Outlook(comma: Comma) {
-  <td class="reading-{comma.name}" class.present={comma == estate.comma}>
-    <div class="outlook">
-      <Still key={estate.chosen} fate={fate_of(estate.chosen, comma)}/>
-    </div>
-  </td>
-}
-
-view Still(fate: Fate) {
-  <canvas
-    width={still.width}
-    height={still.height}
-    role="img"
-    aria-label={still.description(fate)}
-    on.mount={still.draw(element.get_context("2d") else panic("a still has a 2D context"), fate)}
-  ></canvas>
 }
 
 view Cards(row: Row) {

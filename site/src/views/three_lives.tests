@@ -3,6 +3,7 @@ import ../driving { color_in, open_sheet }
 import ../film/farmhouse
 import ../rules/people
 import ../vector { Vector }
+import ../film/still
 
 with test_tabs
 

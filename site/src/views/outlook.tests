@@ -1,0 +1,102 @@
+import test_tabs { BrowserTab, css }
+import ../driving { open_sheet, open_still }
+
+with test_tabs
+
+const field = "Whom Rose took in"
+
+fn said(tab: BrowserTab, comma: Comma) -> List<Text> {
+  tab.texts(css(".reading-{comma.name} .forecast p"))
+}
+
+fn move_button(comma: Comma) -> Text {
+  css(".reading-{comma.name} button", text: "Move the comma here")
+}
+
+// The counts beside the four choices under “In the next forty years”.
+fn counts(tab: BrowserTab) -> List<Text> { tab.texts(css(".choice .count"))[3..] }
+
+const from_seven_to_mary: List<Text> = [
+  "The lamps would change in 36,000 houses.",
+  "10,467 pear trees saved, 8,840 lost",
+  "10,387 farms start giving a room, 7,405 stop",
+  "5,738 relatives turned away, 5,744 spared",
+  "10,449 schemes made to pay, 8,241 ruined",
+]
+
+const from_seven_to_ann: List<Text> = [
+  "The lamps would change in 36,000 houses.",
+  "10,151 pear trees saved, 8,473 lost",
+  "11,638 farms start giving a room, 6,775 stop",
+  "5,731 relatives turned away, 5,773 spared",
+  "8,146 schemes made to pay, 9,867 ruined",
+]
+
+test "No. 7's other two columns say what a move would do, and their buttons make it" {
+  set_time_limit(120s)
+  tab = open_sheet("/")
+  expect Comma.all.map(comma => said(tab, comma)) == [from_seven_to_mary, from_seven_to_ann, []]
+  expect counts(tab) == ["44,484", "52,431", "20,069", "49,815"]
+  tab.click(move_button(:after_ann))
+  expect counts(tab) == ["46,162", "57,294", "20,027", "48,094"]
+  expect tab.is_visible("The lamps changed in 36,000 houses.")
+    and tab.is_visible("Put back 1 comma")
+  expect said(tab, :after_lee)[1] == "8,473 pear trees saved, 10,151 lost"
+  expect said(tab, :after_ann).is_empty()
+}
+
+test "a forecast heeds a descendant's moved comma, and follows a bead and Put back" {
+  set_time_limit(120s)
+  tab = open_still("/?copy=21")
+  tab.press_in("The comma", "left")
+  tab.click("Its three lives")
+  tab.click("Copy No. 7")
+  expect tab.count(css(".lives tbody tr")) == 14
+  expect said(tab, :after_ann)[1] == "10,066 pear trees saved, 8,881 lost"
+  tab.click("Put back 1 comma")
+  expect said(tab, :after_ann) == from_seven_to_ann
+}
+
+test "with a filter and a guest, it also says how many farms would be lit and dimmed" {
+  set_time_limit(120s)
+  tab = open_sheet("/")
+  tab.click("The pear tree survived")
+  tab.type(field, "Lee")
+  tab.press("enter")
+  expect tab.texts(css(".found b")) == ["4,222"]
+  expect said(tab, :after_mary) == from_seven_to_mary + ["1,627 farms newly lit, 1,538 dimmed"]
+  expect said(tab, :after_ann) == from_seven_to_ann + ["762 farms newly lit, 1,563 dimmed"]
+  tab.click(move_button(:after_mary))
+  expect tab.texts(css(".found b")) == ["4,311"]
+}
+
+test "a copy with no descendants is spoken of in the singular, and its zeros are shown" {
+  expect said(open_sheet("/?copy=100000"), :after_mary) == [
+    "The lamps would change in 1 house.",
+    "1 pear tree saved, 0 lost",
+    "0 farms start giving a room, 1 stops",
+    "0 relatives turned away, 0 spared",
+    "1 scheme made to pay, 0 ruined",
+  ]
+}
+
+test "after a move by keyboard, Tab goes on to the next column's button" {
+  set_time_limit(120s)
+  tab = open_still("/")
+  tab.press_in("Its three lives", "enter")
+  for key in ["tab", "enter", "tab"] { tab.press(key) }
+  expect tab.texts(css(".heirs span")) == ["Mary", "Ann Lee", "Rose"]
+  expect tab.is_focused(move_button(:after_ann))
+}
+
+test "leaving the search field moves none of the sheet's buttons, so the press isn't lost" {
+  set_time_limit(240s)
+  tab = open_sheet("/?copy=1")
+  for width in [280, 390, 700, 993, 1280] {
+    tab.resize(width, 1800)
+    tab.type(field, "Lee")
+    before = tab.bounding_boxes(css(".lives button"))
+    tab.press("tab")
+    expect tab.count(css(".lit p")) == 2 and tab.bounding_boxes(css(".lives button")) == before
+  }
+}
