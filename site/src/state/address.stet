@@ -4,6 +4,7 @@ import router
 import ../rules/link
 import ./estate
 import ./screening
+import ./sheet
 
 var has_been_read = false
 live moved = link.write_moves(estate.moves)
@@ -14,17 +15,20 @@ pub fn follow() {
   estate.move_commas(link.read_moves(router.query("moved") else "", count))
   if link.read_id(router.query("copy") else "", count) is some(id) { estate.choose(id) }
   if router.query("view") == "film" { screening.watch(estate.chosen) }
+  if router.query("sheet") == "open" { sheet.open() }
   @has_been_read = true
 }
 
 task write {
   run while @has_been_read
-  restart on estate.chosen, @moved, screening.is_watching
+  restart on estate.chosen, @moved, screening.is_watching, sheet.is_open
 
   shown = if screening.is_watching { "film" } else { "orchard" }
-  if @moved.is_empty() {
-    router.replace("?copy={link.write_id(estate.chosen)}&view={shown}")
-  } else {
-    router.replace("?copy={link.write_id(estate.chosen)}&view={shown}&moved={@moved}")
+  number = link.write_id(estate.chosen)
+  match (sheet.is_open, @moved.is_empty()) {
+    (false, true) => router.replace("?copy={number}&view={shown}")
+    (false, false) => router.replace("?copy={number}&view={shown}&moved={@moved}")
+    (true, true) => router.replace("?copy={number}&view={shown}&sheet=open")
+    (true, false) => router.replace("?copy={number}&view={shown}&sheet=open&moved={@moved}")
   }
 }

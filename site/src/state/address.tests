@@ -1,5 +1,5 @@
-import test_tabs { css }
-import ../driving { click_farm, open_still }
+import test_tabs { css, wait }
+import ../driving { click_farm, open_still, reading_shown }
 import ../orchard/planting
 import ../rules/commas { Move }
 import ../rules/will { Comma }
@@ -7,6 +7,7 @@ import ../rules/will { Comma }
 with test_tabs
 
 test "an address brings back the same farm, with the same lives" {
+  set_time_limit(120s)
   tab = open_still("/")
   tab.press_in("The comma", "left")
   click_farm(tab, 20)
@@ -18,8 +19,36 @@ test "an address brings back the same farm, with the same lives" {
   expect tab.texts(css(".program li")) == lives and tab.is_visible("Put back 2 commas")
 }
 
+test "an address opens the same sheet in a new tab" {
+  set_time_limit(120s)
+  tab = open_still("/?copy=21&moved=21.Ann")
+  tab.click("Its three lives")
+  tab.click("Copy No. 7")
+  expect tab.address() == "/?copy=7&view=orchard&sheet=open&moved=21.Ann"
+  shown = tab.texts(css(".three-lives"))
+  other = open_still(tab.address())
+  expect other.texts(css(".three-lives")) == shown
+  expect other.has_text(css(".lives"), "10,066 pear trees saved, 8,881 lost")
+  other.press("escape")
+  expect other.address() == "/?copy=7&view=orchard&moved=21.Ann"
+  wait(50ms)
+  expect reading_shown(other, 20) == "blue"
+}
+
+test "a film that an address has under the sheet waits at its start" {
+  set_time_limit(120s)
+  tab = open_still("/?copy=21&view=film&sheet=open")
+  tab.set_frame_rate(4)
+  wait(5s)
+  expect tab.address() == "/?copy=21&view=film&sheet=open"
+  tab.click("Close")
+  expect tab.address() == "/?copy=21&view=film" and tab.value("The forty years") == "0"
+  wait(4s)
+  expect tab.has_text(css(".title-card"), "The will is read")
+}
+
 test "a mangled address opens the orchard as the clerks left it" {
-  tab = open_still("/?copy=100001&view=x&moved=0.Ann_7.Rose_99999999999999999999.Lee")
+  tab = open_still("/?copy=100001&view=x&sheet=x&moved=0.Ann_7.Rose_99999999999999999999.Lee")
   expect tab.address() == "/?copy=7&view=orchard"
 }
 
