@@ -68,6 +68,9 @@ main > header p { margin: 0.4rem 0 0; color: var(--pewter); line-height: 1.35 }
     min-height: 100svh;
   }
 
+  /* The sheet is for reading, so it gets all of the screen but a strip for the will. */
+  main:has(.covered) { grid-template-rows: auto max(100svh - 9rem, min(100svh, 24rem)) auto 1fr }
+
   main > header { padding: 0.7rem 1.25rem }
   main > header, aside { border-right: 0 }
   main > header p { margin-top: 0.15rem; font-size: 0.92rem }

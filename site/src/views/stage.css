@@ -54,4 +54,10 @@ canvas.watching { cursor: pointer }
 }
 
 .covered canvas { display: none }
-.covered .news { inset: auto auto 0.75rem 50%; translate: -50%; width: max-content; max-width: 90%; background: var(--accent) }
+
+/* The news takes the place of the sheet's title for a while, so that it hides no card. */
+.covered .news { inset: 0.75rem 11.5rem auto; max-width: none; padding: 0; font-size: min(1.1rem, 2.4cqw); line-height: 1.7rem; text-align: center; background: var(--night) }
+
+@container (max-width: 39rem) {
+  .covered .news { inset: 2.6rem 0 auto; font-size: min(1.1rem, 5cqw) }
+}

@@ -68,3 +68,20 @@ tr, td { height: 100% }
 .shared .words { padding-block: 0.45rem; font-size: 0.92rem; font-style: italic; background: none; border-style: dashed }
 td button.words:hover { background: color-mix(in srgb, var(--tint) 20%, var(--night)); border-color: var(--tint) }
 .dash { margin: 0; color: var(--tint) }
+.whose { display: none }
+
+@container (max-width: 39rem) {
+  header { grid-template-columns: 1fr; gap: 0.3rem; border-bottom: 1px solid var(--rule) }
+  h2 { font-size: min(1.3rem, 6.5cqw) }
+  .lives { padding-inline: 0.5rem }
+  table, thead, tbody, tr, th, td { display: block; height: auto }
+  .sentences, .margin { display: none }
+
+  tbody th { margin-top: 1rem; color: var(--silver); font-size: 1rem; letter-spacing: 0.25em }
+  tbody th::before { content: "— " / "" }
+  tbody th::after { content: " —" / "" }
+
+  .whose { display: block; margin: 0 0 0.15rem; color: var(--tint); font-size: 0.82rem; font-style: italic }
+  .outlooks .whose { margin-top: 0.4rem; font-size: 1.25rem }
+  .words { height: auto }
+}

@@ -24,13 +24,18 @@ pub view Opener() {
 
 fn open() {
   sheet.open()
-  Window.focus(lives_id)
-  Window.scroll_into_view("stage")
+  give_focus(lives_id)
 }
 
 fn close() {
   sheet.close()
-  Window.focus(opener_id)
+  give_focus(opener_id)
+}
+
+// On a low screen, the desk and the stage don't both fit.
+fn give_focus(id: Str) {
+  Window.focus(id)
+  Window.scroll_into_view("stage")
 }
 
 pub view Sheet() {
@@ -61,7 +66,7 @@ pub view Sheet() {
           <tr class="outlooks">
             <td class="margin">{story.last_year}</td>
             for comma in Comma.all {
-              <td class="reading-{comma.name}"><Outlook comma={comma}/></td>
+              <td class="reading-{comma.name}"><Whose comma={comma}/><Outlook comma={comma}/></td>
             }
           </tr>
         </thead>
@@ -77,10 +82,14 @@ view Cards(row: Row) {
   <tr>
     <th scope="row">{row.year}</th>
     if row.shared() is some(words) {
-      <td class="shared" colspan="3"><PresentCard part={row.part} words={words}/></td>
+      <td class="shared" colspan="3">
+        <p class="whose">"In all three lives"</p>
+        <PresentCard part={row.part} words={words}/>
+      </td>
     } else {
       for comma in Comma.all {
         <td class="reading-{comma.name}" class.present={comma == estate.comma}>
+          <Whose comma={comma}/>
           if row.cards[Int(comma)] is some(words) {
             if comma == estate.comma {
               <PresentCard part={row.part} words={words}/>
@@ -95,6 +104,9 @@ view Cards(row: Row) {
     }
   </tr>
 }
+
+// This shows only where the cells are stacked, and so have no columns to tell them apart.
+view Whose(comma: Comma) { <p class="whose">{comma.sentence}</p> }
 
 view PresentCard(part: story.Part, words: Str) {
   <button

@@ -87,6 +87,7 @@ fn still_shown(tab: BrowserTab, comma: Comma) -> Text {
 }
 
 test "the pictures have each life's tree and lamps, and follow the chosen copy" {
+  set_time_limit(120s)
   tab = open_sheet("/?copy=274")
   tab.resize(1920, 1000)
   expect Comma.all.map(comma => still_shown(tab, comma)) == [
@@ -109,5 +110,41 @@ test "the keyboard goes into the sheet, and comes back to its button" {
     expect tab.is_focused(css(".lives"))
     for key in keys { tab.press(key) }
     expect not tab.is_visible(css(".lives")) and tab.is_focused("Its three lives")
+  }
+}
+
+test "on a phone a row's cards are stacked, and each says whose it is" {
+  set_time_limit(120s)
+  tab = driving.open_still("/?copy=274")
+  tab.resize(390, 800)
+  tab.tap("Its three lives")
+  expect cells(tab, 1901) == [
+    "Mary, Ann Lee and Rose Mary gives Mary Ann Lee a room, “until Tuesday.” She does not say which.",
+    "Mary Ann, Lee and Rose —",
+    "Mary Ann Lee, and Rose Mary Ann Lee gives Lee a room, since it is no fun being grand with nobody to see.",
+  ]
+  expect cells(tab, 1914)[0].starts_with("In all three lives The men go by")
+  box = tab.bounding_box(css(".three-lives"))
+  expect box.y > -1.0 and box.y + box.height < 801.0 and box.height > 600.0
+}
+
+test "on a phone that's on its side, Close brings the whole film back into view" {
+  set_time_limit(120s)
+  tab = open_sheet("/?view=film")
+  tab.resize(800, 360)
+  tab.tap("Close")
+  expect tab.bounding_box(driving.canvas()).y > -1.0
+}
+
+// The widths include both sides of each change of layout.
+test "the sheet never scrolls sideways, and Put back covers none of it" {
+  set_time_limit(120s)
+  tab = open_sheet("/?copy={each(1, 100_000)}&moved=21.Ann_22.Mary")
+  for width in [280, 320, 390, 624, 625, 992, 993, 1200, 1201, 1920] {
+    tab.resize(width, 700)
+    expect not tab.overflows_horizontally(css("html, .desk, .three-lives, .lives, .lives td"))
+    put_back = tab.bounding_box(css(".put-back"))
+    expect tab.bounding_boxes(css(".three-lives header > *, .lives"))
+      .all(box => not box.overlaps(put_back))
   }
 }
