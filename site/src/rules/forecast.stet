@@ -1,7 +1,7 @@
 // What a move of a comma would do, worked out without making it.
 import ./census { Filter, Wish, fates_of, is_seen }
 import ./commas as punctuation { Move, moved }
-import ./fate { Fate }
+import ./fate { Fate, fate_of }
 import ./lineage { Lineage }
 import ./story { scenes }
 import ./will { Comma }
@@ -19,23 +19,32 @@ pub data Forecast {
   lit: Tally?,
 }
 
-pub fn of_move(lineage: Lineage, commas: [Comma], move: Move, filter: Filter) -> Forecast {
-  require commas.size == lineage.count(), 0 <= move.id < commas.size
+// The fates that a move would bring about. Those that it leaves alone aren't told again.
+pub fn fates_after(lineage: Lineage, commas: [Comma], fates: [Fate], move: Move) -> List<Fate> {
+  require commas.size == lineage.count(), fates.size == commas.size, 0 <= move.id < commas.size
+  claim if fates == fates_of(commas) { result == fates_of(moved(lineage, commas, move)) }
+
+  after = moved(lineage, commas, move)
+  List.filled_by(fates.size, id => if after[id] == commas[id] {
+    fates[id]
+  } else {
+    fate_of(id, after[id])
+  })
+}
+
+pub fn between(before: [Fate], after: [Fate], filter: Filter) -> Forecast {
+  require before.size == after.size
 
   // It's what someone would find who watched every film, made the move, and watched them again.
-  spec commas_then = moved(lineage, commas, move)
-  spec now = fates_of(commas)
-  spec then = fates_of(commas_then)
   claim result.lamp_count
-    == range_list(0, commas.size).count(id => commas.get(id) != commas_then.get(id))
-  claim is_borne_out(result.pear_survived, [:pear_survived], now, then)
-  claim is_borne_out(result.room_given, [:room_for_the_left_out], now, then)
-  claim is_borne_out(result.turned_away, [:turned_away], now, then)
-  claim is_borne_out(result.prospered, [:prospered], now, then)
+    == range_list(0, before.size).count(id => before.get(id)?.comma != after.get(id)?.comma)
+  claim is_borne_out(result.pear_survived, [:pear_survived], before, after)
+  claim is_borne_out(result.room_given, [:room_for_the_left_out], before, after)
+  claim is_borne_out(result.turned_away, [:turned_away], before, after)
+  claim is_borne_out(result.prospered, [:prospered], before, after)
   claim (result.lit is none) == filter.wishes.is_empty()
-  claim if result.lit is some(lit) { is_borne_out(lit, filter.wishes, now, then) }
+  claim if result.lit is some(lit) { is_borne_out(lit, filter.wishes, before, after) }
 
-  (before, after) = (fates_of(commas), fates_of(moved(lineage, commas, move)))
   var lamp_count = 0
   for id, fate in before {
     if fate.comma != after[id].comma { lamp_count += 1 }

@@ -1,6 +1,11 @@
 import ../orchard/planting
 import ../state/estate
 
+fn of_move(lineage: Lineage, commas: [Comma], move: Move, filter: Filter) -> Forecast {
+  fates = fates_of(commas)
+  between(fates, fates_after(lineage, commas, fates, move), filter)
+}
+
 fn as_clerks_left(move: Move, wishes: List<Wish> = []) -> Forecast {
   lineage = planting.plant().lineage
   of_move(lineage, punctuation.as_copied(lineage, estate.clerks_seed), move, Filter { wishes })

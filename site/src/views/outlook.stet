@@ -35,7 +35,8 @@ view Still(fate: Fate) {
 
 // A forecast is worked out only while it's drawn, so it doesn't slow a drag in the orchard.
 view Forecast(move: Move) {
-  live told = forecast.of_move(estate.orchard.lineage, estate.commas, move, search.filter)
+  live after = forecast.fates_after(estate.orchard.lineage, estate.commas, estate.fates, move)
+  live told = forecast.between(estate.fates, @after, search.filter)
 
   <div class="forecast">
     <p class="lamps">
