@@ -25,17 +25,20 @@ It's written in Stet, whose pages are experimental, and has been tried only in C
 
 | Rule | Proved | Only tested |
 |-|-|-|
-| The heirs follow the sentence as punctuated. | The heirs are exactly the people whose names are left when the sentence is cut at its comma and its “and”. Rose is always one. No scene changes who inherited, or has an heir given a room as a guest. The words that the desk is given spell that sentence. The first card names just the heirs. The second counts those left out, and never opens with an heir's name. | That the desk, the specks, the lamps and the puppets show those heirs. Whom the rest of the cards name. |
+| The heirs follow the sentence as punctuated. | The heirs are exactly the people whose names are left when the sentence is cut at its comma and its “and”. Rose is always one. No scene changes who inherited, or has an heir given a room as a guest. The words that the desk is given spell that sentence. The first card names just the heirs. The second counts those left out, and never opens with an heir's name. The scheme's card names both grown heirs, if there are two. | That the desk, the specks, the lamps and the puppets show those heirs. Whom the rest of the cards name. |
 | Moving a comma changes only that copy and its descendants. | A move changes the comma in that copy and in every descendant, and in no other. A changed comma always means other heirs. The ripple changes no other house's lamp, and the count of changed lamps is exact. A farm's fate is worked out from nothing but its number and its comma. A copy's count of descendants is exact, and its ancestry is just itself and the copies that it descends from, in order. | That a drag or a key makes the move that was meant, and that the ripple reaches every changed lamp, and that the page shows those counts and those beads. |
 | Moving it back restores the same lives. | A move followed by the move back leaves every comma as it was, and so every fate. So does taking back several, in the orders below. The number for *Put back* is the fewest moves that lead from the clerks' commas to yours, and is zero just when they're the same. | That *Put back* shows that number and restores every comma, and that the page then shows the same film. |
 | Filters count the very stories that you can watch. | A farm passes a filter just when its list of scenes shows what was asked for, or for a reading, when it has that comma. The count is the number of such farms. The number for a choice or a guest heeds every filter that's on, except a reading or a guest that it would replace. The next farm is the first one on that passes, going round, whenever there is one. Everyone whom Rose takes in is on the search's list. | That the page shows those numbers, lights those farms and goes to that one. Matching what's typed to a guest, and that a field that's been left is empty or names the guest who is counted. |
 | A film tells its list of scenes. | Each scene has its turn on the reel, with its card in full, before the film ends. Nobody is turned away by a steward who has died. The cards for the scheme's outcome, the pear tree's, a room given and a turning away say that it happened. The last card has the tree, the stump or the sapling that the scenes left, and remembers just those who were given a room. | The rest of the cards' words, that the page draws each card, and that the pictures and the cameo agree with them. |
 | Moving the comma keeps a film's place. | From any frame of any life, another life shows the same moment of the same part, or the start of its next scene if it has no such part. It's at its end just when the first was. The first life shows the very same frame again. | Which scenes make one part. That the page keeps the first place through several moves, lets it go on playing or seeking, and stays playing or paused. |
+| The sheet's cards tell the truth. | There's one row for each part that any of the three lives has, and no other, in the films' order. Each cell has just the card and the year that its life's film has for that part, and is empty just when there's none. A card is shared just when all three lives have it. | That the page draws those rows in the right columns, and marks the present one. The pictures' trees and lamps. That a card plays the film from its start. |
+| The sheet's forecast tells the truth. | Given the present fates, it works from just those that the move would bring. It counts exactly the houses whose comma changes, and the farms whose scenes gain and lose each of the four things, whatever the filter. It has the farms lit and dimmed just when a filter is on, and those are exact too. A count changes by its gains less its losses. | That the page hands it the present commas, fates and filter, puts each number with the right words, and makes that very move. |
+| Looking changes nothing. | Nothing. | That the address, the page's words and a line of the canvas are the same after each way of closing the sheet, and that a film waits under it. The piano stops with the film, but no test listens for that. |
 | An address shows the same lives to whoever opens it. | Its copy's number and its moves read back as they were written, and making those moves rebuilds every comma. No text makes the reader panic, or gives a copy that doesn't exist. | That the page writes the address and hands its moves to the rules. That every copy's source, first comma and three lives are still the ones that were published. |
 
-The proofs are about the plain functions in site/src/rules, film/cards.stet, film/reel.stet and orchard/ripple.stet. They stop where the page's vars and views call those functions, so what's passed in and what's drawn is only tested, on a few farms. Apart from the address's reader, they say nothing about a call that panics. Where the compiler can't show that the page passes a real copy's number, or a comma for every copy, that's checked at run time.
+The proofs are about the plain functions in site/src/rules, film/cards.stet, film/lives.stet, film/reel.stet and orchard/ripple.stet. They stop where the page's vars and views call those functions, so what's passed in and what's drawn is only tested, on a few farms. Apart from the address's reader, they say nothing about a call that panics. Where the compiler can't show that the page passes a real copy's number, or a comma for every copy, that's checked at run time.
 
-The orchard's layout, the camera, which farm a press picks and the timing within a scene are only tested. Each scene's weather is tested against its card, and each puppet has its own hat, but no test looks at how they're drawn. The piano's notes are tested, but nobody has listened to it.
+The orchard's layout, the camera, which farm a press picks, the size and spacing of the puppets' names and the timing within a scene are only tested. Each scene's weather is tested against its card, and each puppet has its own hat, but no test looks at how they're drawn. The piano's notes are tested, but nobody has listened to it.
 
 **Reshaping a tree changes who descends from whom,** since the sources come out of the layout's floating-point sums. site/src/sent_addresses.tests has fingerprints of all 100,000 sources and commas and all 300,000 lives, and fails if a change would give a sent address another meaning. It leaves the cards' wording free.
 
@@ -48,6 +51,7 @@ It has a column for each reading, with the farm as it stands in 1928, and a row 
 - A forecast covers this copy and all its descendants, as their commas now lie. Every number counts farms, and only the line about farms lit and dimmed heeds the filters.
 - Pressing a card of the present life plays the film from that card, even if it was paused.
 - A film waits silently under the sheet, and moves meanwhile keep its place, as in a paused film.
+- The focus goes to the sheet when you open it, back to *Its three lives* when it's closed from within, and to *Pause* when a card is pressed.
 - *Close*, Escape or a second press of *Its three lives* closes it. So does whatever starts a film, seeks in one or leaves one. A bead starts its farm's film if another is under the sheet, so it closes the sheet then, and not otherwise.
 
 ### A film's place
@@ -75,20 +79,22 @@ For instance, move No. 21 and then its ancestor No. 7 to after Ann, which carrie
 - A room counts as given to “someone left out” if any heir gives it to one of the family who didn't inherit. Rose takes in strangers too, whom only her own search finds.
 - A pear tree that's replanted hasn't survived. A steward who dies keeps their lamp, since Rose goes on lighting it.
 - Where there are two grown heirs, one runs the farm, and the card that announces the scheme says what the other thinks of it.
-- The puppets' names are at least 10 pixels high on any screen, and never overlap.
+- The puppets' names are at least 10 pixels high on any screen, and never overlap. In a low frame, the picture rises a little to make room for them above the controls.
 - If the device asks for reduced motion, there are no flights, ripples or flicker.
 
 ## The code
 
 | In site/src | What's there |
 |-|-|
-| rules/ | The will, the lineage of copies, each farm's fate and scenes, and the filters. Its proofs/ has the lemmas |
+| rules/ | The will, the lineage of copies, each farm's fate and scenes, the filters and the forecast. Its proofs/ has the lemmas |
 | orchard/ | Where each copy hangs, the camera, and the painting of branches, specks and cameos |
-| film/ | The title cards, the staging, the puppets and scenery, the projector and the score |
+| film/ | The title cards, the staging, the puppets and scenery, the projector and the score, and the sheet's rows and stills |
 | state/ | The page's vars, and what changes them |
 | views/ | The markup and its styles |
 
-It uses Stet's look, icons, combobox, tooltips, gestures and zoom buttons. These parts were left:
+It uses Stet's look, icons, combobox, tooltips, gestures and zoom buttons. The search is made of the combobox's pieces, since a whole `Combobox` doesn't say where its arrows are. These parts were left:
+- `data_table` has a label over each column and a cell for each field. The sheet has pictures and forecasts in its head, cards that span three columns, and nothing to sort, filter or select.
+- `dialog.Sheet` is modal, and the desk and the side panel have to go on working beside this one.
 - `Zoomable` scales a finished picture, and this one has to be painted afresh at each zoom.
 - Toasts would pile up during a drag, so one line on the canvas says how many lamps changed.
 - Shortcuts would have only Escape to list, since the other keys belong to the control that has the focus.
