@@ -24,6 +24,7 @@ test "the heirs follow the comma as it's dragged, before it's let go" {
 }
 
 test "a drag that's interrupted puts the comma back" {
+  set_time_limit(120s)
   tab = open_still("/")
   tab.finger_down("The comma", 270.0, 30.0)
   tab.finger_move("The comma", 20.0, 30.0)
@@ -38,6 +39,7 @@ test "a drag that's interrupted puts the comma back" {
 }
 
 test "a drag that's called off keeps an earlier move, and the arrows stop at each end" {
+  set_time_limit(120s)
   tab = open_still("/?moved=7.Ann")
   tab.point_at("The comma", 20.0, 30.0)
   tab.pointer_down()

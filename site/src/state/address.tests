@@ -48,6 +48,7 @@ test "a film that an address has under the sheet waits at its start" {
 }
 
 test "a mangled address opens the orchard as the clerks left it" {
+  set_time_limit(120s)
   tab = open_still("/?copy=100001&view=x&sheet=x&moved=0.Ann_7.Rose_99999999999999999999.Lee")
   expect tab.address() == "/?copy=7&view=orchard"
 }

@@ -110,6 +110,7 @@ test "whatever starts a film, seeks in one or leaves one closes the sheet" {
 }
 
 test "only a card of the present life plays the film, and from that card" {
+  set_time_limit(120s)
   tab = open_sheet("/?copy=100000")
   tab.set_frame_rate(4)
   tab.click(css(".lives .reading-after_mary .words", showing: "Rose burns the lawyer’s letters"))

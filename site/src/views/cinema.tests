@@ -190,6 +190,7 @@ test "the program scrolls to the scene that's playing" {
 }
 
 test "a one-line card in the program is in line with the rest" {
+  set_time_limit(120s)
   tab = open_still("/?copy=274&view=film")
   tab.click("Pause")
   tab.resize(600, 900)

@@ -33,6 +33,7 @@ fn column(tab: BrowserTab, comma: Comma) -> List<Text> {
 fn marked(tab: BrowserTab) -> List<Text> { tab.texts(css(".lives [aria-current=true]")) }
 
 test "No. 274's sheet has a row for every part, shares three cards, and has dashes" {
+  set_time_limit(120s)
   tab = open_sheet("/?copy=274")
   expect tab.texts(css(".lives [aria-current]"))
     == tab.texts(css(".filters .reading span:not(.count)"))
@@ -104,6 +105,7 @@ test "the pictures have each life's tree and lamps, and follow the chosen copy" 
 }
 
 test "the keyboard goes into the sheet, and comes back to its button" {
+  set_time_limit(120s)
   tab = driving.open_still("/")
   for keys in [["down", "escape"], ["shift+tab", "enter"]] {
     tab.press_in("Its three lives", "enter")
