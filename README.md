@@ -20,6 +20,7 @@ It's written in Stet, whose pages are experimental, and has been tried only in C
 - On the canvas, the arrows, +, - and 0 move the view, and Enter picks the farm in the middle. Keys that come with Alt, Ctrl or Cmd are left to the browser.
 - Point at a name on the desk, or tab to it, to learn who that is.
 - The address holds the chosen farm, your moved commas and whether the sheet is open, so you can send it to someone. It doesn't hold the filters, the zoom or the place in a film, so a reload loses those. There's no limit on its moves, and opening it takes about 5 ms for each.
+- The browser remembers your commas until you come back (see *What's remembered*).
 
 ## The rules that it keeps
 
@@ -41,6 +42,18 @@ The proofs are about the plain functions in site/src/rules, film/cards.stet, fil
 The orchard's layout, the camera, which farm a press picks, the size and spacing of the puppets' names and the timing within a scene are only tested. Each scene's weather is tested against its card, and each puppet has its own hat, but no test looks at how they're drawn. The piano's notes are tested, but nobody has listened to it.
 
 **Reshaping a tree changes who descends from whom,** since the sources come out of the layout's floating-point sums. site/src/sent_addresses.tests has fingerprints of all 100,000 sources and commas and all 300,000 lives, and fails if a change would give a sent address another meaning. It leaves the cards' wording free.
+
+### What's remembered
+
+Only the commas are remembered, in this browser alone. The chosen farm, the filters, the zoom, the film and the sheet aren't.
+
+- **When your commas come back, all 100,000 are just where you left them.**
+- **Only changing a comma changes what's remembered.** Opening the page and looking around never does, even at an address that has moves.
+- Each change, by any means, replaces what was remembered with all the commas as they then lie. So a change at an address that someone sent you keeps their moves in place of yours, and *Put back* leaves nothing to bring back. A drag that's called off counts too, if the comma had changed places.
+- They come back when the page opens with no moves in its address, or none that can be read. If the address has moves, just those are made. So an address that names only a farm shows it with the commas of whoever opens it.
+- When they come back, the line that would count the changed lamps says how many, as *Put back* counts them. The address then holds them, so a reload opens it like any other that has moves.
+- A tab that's already open doesn't follow another. The last change is the one remembered, whichever tab made it.
+- If the browser won't keep a change, the earlier commas are forgotten too, since they aren't where you left them. If any part of what it kept can't be read, none comes back. Neither shows an error.
 
 ### The sheet
 
