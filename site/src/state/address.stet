@@ -12,7 +12,8 @@ live moved = link.write_moves(estate.moves)
 // Opens what the address names, and from then on keeps it up to date.
 pub fn follow() {
   count = estate.commas.size
-  estate.move_commas(link.read_moves(router.query("moved") else "", count))
+  moves = link.read_moves(router.query("moved") else "", count)
+  if moves.is_empty() { estate.bring_back() } else { estate.open_with(moves) }
   if link.read_id(router.query("copy") else "", count) is some(id) { estate.choose(id) }
   if router.query("view") == "film" { screening.watch(estate.chosen) }
   if router.query("sheet") == "open" { sheet.open() }

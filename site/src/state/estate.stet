@@ -4,6 +4,7 @@ import ../orchard/ripple { Ripple }
 import ../rules/census
 import ../rules/commas as punctuation { Move }
 import ../rules/will { Comma }
+import ./memory
 import ./motion
 
 // These were picked by eye. The orchard is mostly silver, and nine trees descend from that copy.
@@ -37,16 +38,30 @@ pub fn choose(id: Int) { @chosen = id }
 pub fn move_comma(move: Move) {
   if move.to != @commas[move.id] {
     change_to(punctuation.moved(@orchard.lineage, @commas, move))
+    memory.keep(@moves)
   }
 }
 
-// Several moves are shown and counted as one change.
-pub fn move_commas(made: [Move]) {
+// The moves that the page opens with are shown and counted as one change, and aren't remembered.
+pub fn open_with(made: [Move]) {
   after = punctuation.moved_in_turn(@orchard.lineage, @commas, made)
   if after != @commas { change_to(after) }
 }
 
-pub fn put_all_back() { change_to(@as_copied) }
+pub fn bring_back() {
+  open_with(memory.recall(@commas.size))
+  if not @moves.is_empty() { @news = welcome(@moves.size) }
+}
+
+table welcome(move_count: Int) -> Text {
+  1    => "Your moved comma is where you left it."
+  else => "Your {move_count.with_commas()} moved commas are where you left them."
+}
+
+pub fn put_all_back() {
+  change_to(@as_copied)
+  memory.keep(@moves)
+}
 
 fn change_to(take after: List<Comma>) {
   before = replace(edit @commas, after)

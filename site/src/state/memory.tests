@@ -1,0 +1,122 @@
+import test_tabs { BrowserTab, css }
+import ../driving { open_still }
+
+with test_tabs
+
+fn come_back(tab: BrowserTab) -> BrowserTab {
+  tab.close()
+  open_still("/")
+}
+
+fn counts(tab: BrowserTab) -> List<Text> { tab.texts(css(".choice .count")) }
+fn pear_count(tab: BrowserTab) -> Text { counts(tab)[3] }
+fn news(tab: BrowserTab) -> Text { tab.texts(css(".news")).join("") }
+
+fn desk(tab: BrowserTab) -> Text {
+  "{tab.texts(css(".paper h2"))[0]}: {tab.texts(css(".sentence"))[0].replace(" ,", ",")}"
+}
+
+// A tab that has come back after No. 7's comma was moved to after Ann.
+fn after_one_move() -> BrowserTab {
+  tab = open_still("/")
+  tab.press_in("The comma", "left")
+  come_back(tab)
+}
+
+test "a moved comma comes back, and comes back again" {
+  set_time_limit(120s)
+  var tab = after_one_move()
+  for visit in 1..=2 {
+    if visit == 2 { tab = come_back(tab) }
+    expect desk(tab) == "Copy No. 7: Mary Ann, Lee and Rose"
+    expect pear_count(tab) == "46,162" and tab.is_visible("Put back 1 comma")
+    expect news(tab) == "Your moved comma is where you left it."
+    expect tab.address() == "/?copy=7&view=orchard&moved=7.Ann"
+  }
+}
+
+test "two moves in one line come back, and the filter and the sheet don't" {
+  set_time_limit(120s)
+  tab = open_still("/?copy=21")
+  tab.press_in("The comma", "left")
+  tab.click("Copy No. 7")
+  tab.press_in("The comma", "left")
+  tab.click("The great scheme paid")
+  tab.click("Its three lives")
+  later = come_back(tab)
+  expect later.is_visible("Zoom in") and not later.is_checked("The great scheme paid")
+  expect counts(later)[..4] == ["19,371", "27,470", "53,159", "46,040"]
+  expect news(later) == "Your 2 moved commas are where you left them."
+}
+
+test "a comma that's put back, by the button or by hand, leaves nothing to bring back" {
+  set_time_limit(120s)
+  tab = after_one_move()
+  if each(true, false) { tab.click("Put back 1 comma") } else { tab.press_in("The comma", "right") }
+  later = come_back(tab)
+  expect pear_count(later) == "44,484" and later.count(css(".put-back")) == 0
+  expect news(later) == "" and later.stored_keys(:local).is_empty()
+}
+
+test "an address's moves are made alone, and looking around there leaves mine remembered" {
+  set_time_limit(120s)
+  tab = after_one_move()
+  tab.visit("/?copy=26&moved=26.Mary")
+  expect pear_count(tab) == "44,710" and tab.is_visible("Put back 1 comma")
+  expect news(tab) == "The lamps changed in 3,999 houses."
+
+  // Neither of these moves the comma, which is already after Mary.
+  tab.click(css(".comma"))
+  tab.press_in("The comma", "left")
+
+  tab.click("Watch its forty years")
+  tab.click("Its three lives")
+  tab.click("Close")
+  expect pear_count(come_back(tab)) == "46,162"
+}
+
+test "a change at an address that has moves is remembered with them, in place of mine" {
+  set_time_limit(120s)
+  tab = after_one_move()
+  tab.visit("/?copy=26&moved=26.Mary")
+  tab.press_in("The comma", "right")
+  later = come_back(tab)
+  expect desk(later) == "Copy No. 7: Mary Ann Lee, and Rose" and pear_count(later) == "44,805"
+}
+
+test "an open tab doesn't follow another, and the last change is remembered" {
+  set_time_limit(120s)
+  first = open_still("/")
+  second = open_still("/")
+  first.press_in("The comma", "left")
+  expect pear_count(second) == "44,484"
+  second.click("Its three lives")
+  second.click(css(".reading-after_mary button", text: "Move the comma here"))
+  expect pear_count(second) == "46,111" and pear_count(first) == "46,162"
+  expect pear_count(come_back(first)) == "46,111"
+}
+
+test "my commas come back under whatever else an address names, unless it has a move" {
+  set_time_limit(120s)
+  tab = after_one_move()
+  tab.visit("/?copy=21&view=film&sheet=open")
+  expect tab.address() == "/?copy=21&view=film&sheet=open&moved=7.Ann"
+  expect desk(tab) == "Copy No. 21: Mary Ann, Lee and Rose"
+  tab.visit("/?moved=7.Rose")
+  expect pear_count(tab) == "46,162"
+
+  // This is a move, though the clerks left that comma there too.
+  tab.visit("/?moved=7.Lee")
+  expect pear_count(tab) == "44,484" and news(tab) == ""
+}
+
+test "a drag is remembered before it's let go, and so is calling it off" {
+  set_time_limit(120s)
+  tab = after_one_move()
+  tab.point_at("The comma", 20.0, 30.0)
+  tab.pointer_down()
+  expect tab.stored(:local, storage_key) == "7.Mary"
+  tab.press("escape")
+  tab.pointer_up()
+  expect pear_count(come_back(tab)) == "46,162"
+}
