@@ -6,8 +6,10 @@ import ../rules/link
 const storage_key = "and-rose.moved"
 
 pub fn keep(moves: [Move]) {
-  written: Text? = if moves.is_empty() { none } else { link.write_moves(moves) }
-  _ = Storage.set(:local, storage_key, written)
+  // If there's no room for these, the earlier ones mustn't come back in their place.
+  if moves.is_empty() or not Storage.set(:local, storage_key, link.write_moves(moves)) {
+    _ = Storage.set(:local, storage_key, none)
+  }
 }
 
 pub fn recall(count: Int) -> List<Move> {

@@ -1,4 +1,4 @@
-import test_tabs { BrowserTab, css }
+import test_tabs { BrowserTab, css, role }
 import ../driving { open_still }
 
 with test_tabs
@@ -119,4 +119,42 @@ test "a drag is remembered before it's let go, and so is calling it off" {
   tab.press("escape")
   tab.pointer_up()
   expect pear_count(come_back(tab)) == "46,162"
+}
+
+fn expect_no_error(tab: BrowserTab) {
+  expect tab.count(role(:alert)) == 0 and tab.browser_messages().is_empty()
+}
+
+test "with the storage full, a move is made as usual, and isn't remembered" {
+  set_time_limit(120s)
+  tab = open_still("/")
+  tab.set_storage_full(true)
+  tab.press_in("The comma", "left")
+  expect pear_count(tab) == "46,162" and news(tab) == "The lamps changed in 36,000 houses."
+  expect_no_error(tab)
+  expect pear_count(come_back(tab)) == "44,484"
+}
+
+test "after a change that couldn't be kept, the earlier commas don't come back in its place" {
+  set_time_limit(120s)
+  tab = after_one_move()
+  tab.set_storage_full(true)
+  tab.click("Copy No. 3")
+  tab.press_in("The comma", "left")
+  later = come_back(tab)
+  expect pear_count(later) == "44,484" and news(later) == ""
+}
+
+test "nonsense brings nothing back, and is left alone until the next change replaces it" {
+  set_time_limit(240s)
+  nonsense = each("\{nonsense", "7.Ann_100001.Mary")
+  tab = open_still("/")
+  tab.press_in("The comma", "left")
+  tab.store(:local, storage_key, nonsense)
+  later = come_back(tab)
+  expect pear_count(later) == "44,484" and news(later) == ""
+  expect later.stored(:local, storage_key) == nonsense
+  expect_no_error(later)
+  later.press_in("The comma", "home")
+  expect pear_count(come_back(later)) == "46,111"
 }
