@@ -1,12 +1,18 @@
 // And Rose: a hundred thousand copies of one will, and the farm that each of them leaves.
 import widgets/tooltips
 import ./state/address
+import ./state/estate
+import ./state/memory
 import ./state/screening
 import ./state/sheet
 import ./views/cinema { Program }
 import ./views/desk { Desk }
 import ./views/filters { Filters, Found }
 import ./views/stage { Stage }
+
+// Only moving a comma or putting them all back changes what's remembered.
+claim never uses Storage.set except [memory.keep]
+claim never uses memory.keep except [estate.move_comma, estate.put_all_back]
 
 task open_address { address.follow() }
 

@@ -11,6 +11,9 @@ live moved = link.write_moves(estate.moves)
 
 // Opens what the address names, and from then on keeps it up to date.
 pub fn follow() {
+  // Opening the page never changes what's remembered.
+  claim never uses Storage.set
+
   count = estate.commas.size
   moves = link.read_moves(router.query("moved") else "", count)
   if moves.is_empty() { estate.bring_back() } else { estate.open_with(moves) }

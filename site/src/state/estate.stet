@@ -36,6 +36,9 @@ pub fn number(id: Int) -> Text { "No. {(id + 1).with_commas()}" }
 pub fn choose(id: Int) { @chosen = id }
 
 pub fn move_comma(move: Move) {
+  claim before memory.keep(_) { change_to called }
+  claim after change_to(_) returned _ { memory.keep called }
+
   if move.to != @commas[move.id] {
     change_to(punctuation.moved(@orchard.lineage, @commas, move))
     memory.keep(@moves)
