@@ -1,5 +1,6 @@
 import test_tabs { BrowserTab, css, role }
 import ../driving { open_still }
+import ../rules/will
 
 with test_tabs
 
@@ -157,4 +158,20 @@ test "nonsense brings nothing back, and is left alone until the next change repl
   expect_no_error(later)
   later.press_in("The comma", "home")
   expect pear_count(come_back(later)) == "46,111"
+}
+
+// The widths include both sides of each change of layout.
+test "the line about my commas is clear of Put back, and of the sheet's columns, at any width" {
+  set_time_limit(240s)
+  tab = open_still("/")
+  moves = List.filled_by(100, turn => Move { id: 9 * turn, to: will.Comma.all[turn % 3] })
+  tab.store(:local, storage_key, link.write_moves(moves))
+  tab.visit(each("/", "/?sheet=open"))
+  expect tab.is_visible("Put back 72 commas")
+  expect news(tab) == "Your 72 moved commas are where you left them."
+  for width in [280, 320, 544, 545, 624, 625, 1280] {
+    tab.resize(width, 700)
+    line = tab.bounding_box(css(".news"))
+    expect not tab.bounding_boxes(css(".put-back, .sentences th")).any(box => box.overlaps(line))
+  }
 }

@@ -18,10 +18,12 @@ canvas {
 canvas:active { cursor: grabbing }
 canvas.watching { cursor: pointer }
 
+/* This wraps before it reaches Put back. */
 .news {
   position: absolute;
   top: 0.9rem;
   left: 1.1rem;
+  max-width: calc(100% - 13.5rem);
   margin: 0;
   padding: 0 0.5rem;
   font-size: 1.1rem;
@@ -50,13 +52,13 @@ canvas.watching { cursor: pointer }
 
 @container (max-width: 34rem) {
   .hint { bottom: 0.3rem; left: 0.2rem; font-size: 0.72rem }
-  .news { top: 0.5rem; left: 0.3rem; max-width: 50%; font-size: 0.85rem; line-height: 1.2 }
+  .news { top: 0.5rem; left: 0.3rem; max-width: min(50%, 100% - 12.5rem); font-size: 0.85rem; line-height: 1.2 }
 }
 
 .covered canvas { display: none }
 
 /* The news takes the place of the sheet's title for a while, so that it hides no card. */
-.covered .news { inset: 0.75rem 11.5rem auto; max-width: none; padding: 0; font-size: min(1.1rem, 2.4cqw); line-height: 1.7rem; text-align: center; background: var(--night) }
+.covered .news { inset: 0.75rem 11.5rem auto; max-width: none; padding: 0; font-size: min(1.1rem, (100cqw - 23rem) / 21); line-height: 1.7rem; text-align: center; background: var(--night) }
 
 @container (max-width: 39rem) {
   .covered .news { inset: 2.6rem 0 auto; font-size: min(1.1rem, 5cqw) }
