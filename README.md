@@ -35,9 +35,11 @@ It's written in Stet, whose pages are experimental, and has been tried only in C
 | The sheet's cards tell the truth. | There's one row for each part that any of the three lives has, and no other, in the films' order. Each cell has just the card and the year that its life's film has for that part, and is empty just when there's none. A card is shared just when all three lives have it. | That the page draws those rows in the right columns, and marks the present one. The pictures' trees and lamps. That a card plays the film from its start. |
 | The sheet's forecast tells the truth. | Given the present fates, it works from just those that the move would bring. It counts exactly the houses whose comma changes, and the farms whose scenes gain and lose each of the four things, whatever the filter. It has the farms lit and dimmed just when a filter is on, and those are exact too. A count changes by its gains less its losses. | That the page hands it the present commas, fates and filter, puts each number with the right words, and makes that very move. |
 | Looking changes nothing. | Nothing. | That the address, the page's words and a line of the canvas are the same after each way of closing the sheet, and that a film waits under it. The piano stops with the film, but no test listens for that. |
-| An address shows the same lives to whoever opens it. | Its copy's number and its moves read back as they were written, and making those moves rebuilds every comma. No text makes the reader panic, or gives a copy that doesn't exist. | That the page writes the address and hands its moves to the rules. That every copy's source, first comma and three lives are still the ones that were published. |
+| An address that has moves shows the same lives to whoever opens it. | Its copy's number and its moves read back as they were written, and making those moves rebuilds every comma. No text makes the reader panic, or gives a copy that doesn't exist. | That the page writes the address and hands its moves to the rules. That every copy's source, first comma and three lives are still the ones that were published. |
+| Your commas come back just where you left them. | However they lie, the text that's written for them reads back as moves that rebuild every comma, with the same number for *Put back*. Any text is read whole or not at all. | That the page keeps that text, and hands it to the rules just when the address has no moves. The line's words, several tabs, and a storage that's full or garbled. |
+| Only changing a comma changes what's remembered. | Nothing writes to the browser's storage but a move or *Put back*, and opening the page calls neither. A move writes just when it has made a change. | That a comma moved to where it already is makes no change, and that looking around makes no move. That *Put back* leaves nothing. |
 
-The proofs are about the plain functions in site/src/rules, film/cards.stet, film/lives.stet, film/reel.stet and orchard/ripple.stet. They stop where the page's vars and views call those functions, so what's passed in and what's drawn is only tested, on a few farms. Apart from the address's reader, they say nothing about a call that panics. Where the compiler can't show that the page passes a real copy's number, or a comma for every copy, that's checked at run time.
+The proofs are about the plain functions in site/src/rules, film/cards.stet, film/lives.stet, film/reel.stet and orchard/ripple.stet. Apart from the claims about what writes to storage, which rest on Stet's experimental model of a page, they stop where the page's vars and views call those functions, so what's passed in and what's drawn is only tested, on a few farms. Apart from the address's reader, they say nothing about a call that panics. Where the compiler can't show that the page passes a real copy's number, or a comma for every copy, that's checked at run time.
 
 The orchard's layout, the camera, which farm a press picks, the size and spacing of the puppets' names and the timing within a scene are only tested. Each scene's weather is tested against its card, and each puppet has its own hat, but no test looks at how they're drawn. The piano's notes are tested, but nobody has listened to it.
 
@@ -51,7 +53,7 @@ Only the commas are remembered, in this browser alone. The chosen farm, the filt
 - **Only changing a comma changes what's remembered.** Opening the page and looking around never does, even at an address that has moves.
 - Each change, by any means, replaces what was remembered with all the commas as they then lie. So a change at an address that someone sent you keeps their moves in place of yours, and *Put back* leaves nothing to bring back. A drag that's called off counts too, if the comma had changed places.
 - They come back when the page opens with no moves in its address, or none that can be read. If the address has moves, just those are made. So an address that names only a farm shows it with the commas of whoever opens it.
-- When they come back, the line that would count the changed lamps says how many, as *Put back* counts them. The address then holds them, so a reload opens it like any other that has moves.
+- When they come back, the line that would count the changed lamps says how many, as *Put back* counts them. The address then holds them, so a reload opens it like any other that has moves. Like an address's, they take about 5 ms each to make.
 - A tab that's already open doesn't follow another. The last change is the one remembered, whichever tab made it.
 - If the browser won't keep a change, the earlier commas are forgotten too, since they aren't where you left them. If any part of what it kept can't be read, none comes back. Neither shows an error.
 
@@ -108,6 +110,7 @@ For instance, move No. 21 and then its ancestor No. 7 to after Ann, which carrie
 It uses Stet's look, icons, combobox, tooltips, gestures and zoom buttons. The search is made of the combobox's pieces, since a whole `Combobox` doesn't say where its arrows are. These parts were left:
 - `data_table` has a label over each column and a cell for each field. The sheet has pictures and forecasts in its head, cards that span three columns, and nothing to sort, filter or select.
 - `dialog.Sheet` is modal, and the desk and the side panel have to go on working beside this one.
+- `storage.slot` keeps a value the same in every tab, and here an open tab mustn't follow another.
 - `Zoomable` scales a finished picture, and this one has to be painted afresh at each zoom.
 - Toasts would pile up during a drag, so one line on the canvas says how many lamps changed.
 - Shortcuts would have only Escape to list, since the other keys belong to the control that has the focus.
