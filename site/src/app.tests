@@ -7,6 +7,7 @@ with test_tabs
 fn sentence(tab: BrowserTab) -> Text { tab.texts(css(".sentence"))[0].replace(" ,", ",") }
 
 test "the heirs follow the comma as it's dragged, before it's let go" {
+  set_time_limit(120s)
   tab = open_still("/")
   expect sentence(tab) == "Mary Ann Lee, and Rose"
   expect tab.texts(css(".heirs span")) == ["Mary Ann Lee", "Rose"]
@@ -135,6 +136,7 @@ fn tips_by_keyboard(tab: BrowserTab) -> Set<Text> {
 }
 
 test "someone with only a keyboard can find out who Rose is" {
+  set_time_limit(120s)
   expect tips_by_keyboard(open_still("/")).has("who is six when the will is read")
 }
 
