@@ -24,26 +24,28 @@ It's written in Stet, whose pages are experimental, and has been tried only in C
 
 ## The rules that it keeps
 
-| Rule | Proved | Only tested |
-|-|-|-|
-| The heirs follow the sentence as punctuated. | The heirs are exactly the people whose names are left when the sentence is cut at its comma and its “and”. Rose is always one. No scene changes who inherited, or has an heir given a room as a guest. The words that the desk is given spell that sentence. The first card names just the heirs. The second counts those left out, and never opens with an heir's name. The scheme's card names both grown heirs, if there are two. | That the desk, the specks, the lamps and the puppets show those heirs. Whom the rest of the cards name. |
-| Moving a comma changes only that copy and its descendants. | A move changes the comma in that copy and in every descendant, and in no other. A changed comma always means other heirs. The ripple changes no other house's lamp, and the count of changed lamps is exact. A farm's fate is worked out from nothing but its number and its comma. A copy's count of descendants is exact, and its ancestry is just itself and the copies that it descends from, in order. | That a drag or a key makes the move that was meant, and that the ripple reaches every changed lamp, and that the page shows those counts and those beads. |
-| Moving it back restores the same lives. | A move followed by the move back leaves every comma as it was, and so every fate. So does taking back several, in the orders below. The number for *Put back* is the fewest moves that lead from the clerks' commas to yours, and is zero just when they're the same. | That *Put back* shows that number and restores every comma, and that the page then shows the same film. |
-| Filters count the very stories that you can watch. | A farm passes a filter just when its list of scenes shows what was asked for, or for a reading, when it has that comma. The count is the number of such farms. The number for a choice or a guest heeds every filter that's on, except a reading or a guest that it would replace. The next farm is the first one on that passes, going round, whenever there is one. Everyone whom Rose takes in is on the search's list. | That the page shows those numbers, lights those farms and goes to that one. Matching what's typed to a guest, and that a field that's been left is empty or names the guest who is counted. |
-| A film tells its list of scenes. | Each scene has its turn on the reel, with its card in full, before the film ends. Nobody is turned away by a steward who has died. The cards for the scheme's outcome, the pear tree's, a room given and a turning away say that it happened. The last card has the tree, the stump or the sapling that the scenes left, and remembers just those who were given a room. | The rest of the cards' words, that the page draws each card, and that the pictures and the cameo agree with them. |
-| Moving the comma keeps a film's place. | From any frame of any life, another life shows the same moment of the same part, or the start of its next scene if it has no such part. It's at its end just when the first was. The first life shows the very same frame again. | Which scenes make one part. That the page keeps the first place through several moves, lets it go on playing or seeking, and stays playing or paused. |
-| The sheet's cards tell the truth. | There's one row for each part that any of the three lives has, and no other, in the films' order. Each cell has just the card and the year that its life's film has for that part, and is empty just when there's none. A card is shared just when all three lives have it. | That the page draws those rows in the right columns, and marks the present one. The pictures' trees and lamps. That a card plays the film from its start. |
-| The sheet's forecast tells the truth. | Given the present fates, it works from just those that the move would bring. It counts exactly the houses whose comma changes, and the farms whose scenes gain and lose each of the four things, whatever the filter. It has the farms lit and dimmed just when a filter is on, and those are exact too. A count changes by its gains less its losses. | That the page hands it the present commas, fates and filter, puts each number with the right words, and makes that very move. |
-| Looking changes nothing. | Nothing. | That the address, the page's words and a line of the canvas are the same after each way of closing the sheet, and that a film waits under it. The piano stops with the film, but no test listens for that. |
-| An address that has moves shows the same lives to whoever opens it. | Its copy's number and its moves read back as they were written, and making those moves rebuilds every comma. No text makes the reader panic, or gives a copy that doesn't exist. | That the page writes the address and hands its moves to the rules. That every copy's source, first comma and three lives are still the ones that were published. |
-| Your commas come back just where you left them. | However they lie, the text that's written for them reads back as moves that rebuild every comma, with the same number for *Put back*. Any text is read whole or not at all. | That the page keeps that text, and hands it to the rules just when the address has no moves. The line's words, several tabs, and a storage that's full or garbled. |
-| Only changing a comma changes what's remembered. | Nothing writes to the browser's storage but a move or *Put back*, and opening the page calls neither. A move writes just when it has made a change. | That a comma moved to where it already is makes no change, and that looking around makes no move. That *Put back* leaves nothing. |
+The proofs cover how the answers are worked out, for every farm and every move. **That the page asks the right question, and shows the answer that it gets, is only tested,** on a few farms. So are the drags, keys and buttons, and all the pictures. That goes for every rule here, and the last column has only the other gaps.
 
-The proofs are about the plain functions in site/src/rules, film/cards.stet, film/lives.stet, film/reel.stet and orchard/ripple.stet. Apart from the claims about what writes to storage, which rest on Stet's experimental model of a page, they stop where the page's vars and views call those functions, so what's passed in and what's drawn is only tested, on a few farms. Apart from the address's reader, they say nothing about a call that panics. Where the compiler can't show that the page passes a real copy's number, or a comma for every copy, that's checked at run time.
+| Rule | Proved | Also only tested |
+|-|-|-|
+| The heirs follow the sentence as punctuated. | Cut the sentence at its comma and its “and”, and the names that are left are exactly the heirs. Rose is always one. No scene changes who inherited, or makes an heir a guest. The first card lists just the heirs, the second counts those left out, and the scheme's card names both grown heirs if there are two. | Whom the other cards name. |
+| Moving a comma changes only that copy and its descendants. | A move changes the comma, and so the heirs, in that copy and in every descendant. No other house's lamp changes or flares. A farm's life depends only on its number and its comma. The counts of changed lamps and of descendants are exact, and so is the list of copies that one came from. | That the ripple of light reaches every changed lamp. |
+| Moving it back restores the same lives. | A move followed by the move back leaves every comma, and so every life, as it was. For more than one, see *Taking back several moves*. The number on *Put back* is the fewest moves that lead from the clerks' commas to yours. | That *Put back* restores every comma. |
+| Filters count the very stories that you can watch. | A farm passes just when it has the reading and the scenes that you asked for, and the count is exact. The number beside a choice or a guest is what the count would be with that on. *Watch one* skips no farm that passes. Everyone whom Rose takes in is on the search's list. | Matching what you type to a guest, and what leaving the field does. |
+| A film tells the farm's story. | Every scene is played, with its card, before the film ends. The cards say so when the scheme pays or fails, the pear tree stands or falls, or someone is given a room or turned away. The last card has the right tree, stump or sapling, and remembers just those who were given a room. | The rest of the cards' words. That no film has someone turned away after the steward's funeral. |
+| Moving the comma keeps a film's place. | The new life shows the same moment of the same part of the story, or the start of its next scene if it has no such part. It's at its end just when the old one was. Back in the first life, it's the very same frame. | Which scenes make one part. Keeping the place through several moves, and staying playing or paused. |
+| The sheet's cards tell the truth. | Each column has just the cards of that life's film, in their order and with their years. A card is shown once for all three just when its words are the same in each. | |
+| The sheet's forecast tells the truth. | It counts exactly the houses whose lamps would change, and the farms that would gain and lose each of the four things. With a filter on, it counts exactly the farms that would be lit and dimmed. | |
+| Looking at the sheet changes nothing. | Nothing. | That the address, the page's words and a strip of the picture are the same after it's closed, and that a film waits under it. No test listens for the piano stopping. |
+| An address that has moves shows the same lives to whoever opens it. | The farm's number and the moves read back as they were written, and those moves rebuild every comma. No address crashes the code that reads it, or gives a copy that doesn't exist. | That a new version of the page has the same copies and lives (see *Reshaping a tree*). |
+| Your commas come back just where you left them. | However they lie, the text that's written for them rebuilds every comma, with the same number on *Put back*. If any part of a text can't be read, none of it is used. | That the browser is given that text at each change, and that it's used just when the address has no moves. Several tabs, a storage that's full or garbled, and a new version of the page. |
+| Only changing a comma changes what's remembered. | Only the code for a move and for *Put back* can change what's remembered. Reading the address and bringing your commas back never do. | That nothing else sets off a move or *Put back* while the page opens or you look around. That a comma moved to where it already is doesn't count. |
+
+The last rule's proof rests on Stet's experimental model of a page. The others are about the plain functions in site/src/rules, film/cards.stet, film/lives.stet, film/reel.stet and orchard/ripple.stet. They say what an answer is, but only the address's reader is proved never to crash instead. That the page passes a real copy's number, and a comma for every copy, is checked as it runs wherever the compiler can't show it.
 
 The orchard's layout, the camera, which farm a press picks, the size and spacing of the puppets' names and the timing within a scene are only tested. Each scene's weather is tested against its card, and each puppet has its own hat, but no test looks at how they're drawn. The piano's notes are tested, but nobody has listened to it.
 
-**Reshaping a tree changes who descends from whom,** since the sources come out of the layout's floating-point sums. site/src/sent_addresses.tests has fingerprints of all 100,000 sources and commas and all 300,000 lives, and fails if a change would give a sent address another meaning. It leaves the cards' wording free.
+**Reshaping a tree changes who descends from whom,** since the sources come out of the layout's floating-point sums. site/src/sent_addresses.tests has fingerprints of all 100,000 sources and commas and all 300,000 lives, and fails if a change would give a sent address, or your remembered commas, another meaning. It leaves the cards' wording free.
 
 ### What's remembered
 
