@@ -45,3 +45,44 @@ I planted four slips together in a scratch copy, and all 116 claims were still p
 - “Opening the page calls neither” a move nor *Put back*. The claim covers only the reading of the address, and the opening animation could call *Put back*.
 - “A move writes just when it has made a change.” A move to the same place could write, and a real one could fail to.
 - “Nobody is turned away by a steward who has died.” That's proved of a farm's fate, but its film could have the funeral in place of the dance.
+
+## 2027-01-08, a second look, at 14cddd5
+
+Three bugs. The first can lose your remembered commas, and the other two lose nothing. The search's bug, above, is still open.
+
+### What I tried
+
+I kept to what the first review left: the pictures, the piano, and what's under the finger when the layout moves. All of it was on the built site, in Chromium, with touch emulated for a phone.
+
+- Frames of every kind of scene, scheme and peril, beside their cards. A whole film played to its end, which showed every card in order.
+- 52 farmhouses in the orchard, read by their pixels. Each had the lamps and the tree of its cards, and was dimmed just when the pear filter left it out.
+- A film in 14 windows from 320 to 3,440 pixels wide, large type, high contrast, and a processor six times slower, where the page opened in under 3 s.
+- The notes that the piano starts. None starts while a film is paused, under the sheet, in a flight, ended or left. I still haven't heard it.
+- The film's slider, tooltips during a move, Escape with nothing in focus, 24 more searches, double presses, and a crash of the browser's graphics.
+
+### Bugs
+
+**1. On a narrow screen, a double tap on a card can move the comma, and replace the remembered ones.** On a phone of 390 × 664, open `/` and press *Its three lives*. Scroll the sheet until the silver card for 1893 is 475 pixels from the top of the screen, and double tap its middle.
+
+- It should play the film from that card, as a double click does on a wide screen, and change nothing. The ticket says that looking around never changes what's remembered.
+- The first tap closes the sheet, and the second lands on the sentence, which has taken the card's place. No. 7's comma goes to after Ann, 36,000 lamps change, and the film is of another life. Come back, and the pear count is 46,162 instead of 44,484.
+- It can lose your work for good. Make the two moves of the ticket's case 2, for 46,040. Open `/?copy=26&moved=26.Mary`, and double tap the card in the same place. You come back to 44,805, and both of your moves are gone.
+- It happens wherever the card was in the strip, about 40 pixels high, that the sentence then takes. A line of the film's program does the same, and so does *Watch its forty years* on a scrolled page. The program does it with a mouse too, in a window of 900 × 800.
+
+**2. In a window 1,024 pixels wide, a double click on a farm can pick another, and play no film.** Open `/` at 1,024 × 768, and double click the amber farms at (480, 130).
+
+- It should play No. 73,510, which the first click picks. The page says “Press a farm twice to watch it”, and in a window 1,366 wide that works.
+- The desk grows by 24 pixels for that farm's heirs, and the orchard shrinks under the pointer. The second click picks No. 72,818. At (600, 230) it picks No. 37 instead of playing No. 46,034. No film began in any of seven tries where the desk grew.
+- The desk's height changes with the reading at widths of about 1,010 to 1,030, and a little at 1,050 to 1,070.
+
+**3. After the browser's graphics restart, the farmhouses stay invisible.** Open `/?copy=5000&view=film`, press Escape, and zoom out once. Then crash the graphics process. I sent `Browser.crashGpuProcess` to a Chromium whose canvas was accelerated by SwiftShader, and haven't seen it happen by itself.
+
+- The farms should come back once the browser restores the canvas, or at least when the view next moves.
+- The picture goes blank. When the view moves, the branches come back, but only two of the hundreds of farms do. Zooming in and out again brings back no more.
+
+### For the owner to decide
+
+1. **One press too many on + can skip the whole film.** Keep pressing the left edge of +, four times a second. When the film starts, the end of its slider takes that place, and the next press goes to “The End”. The middle of the button is safe.
+2. **`Rose's aunt` picks her great-aunt.** Type it and leave the field, and you get Mary, though Mary Ann is the one described in just those words. README.md says that the first match is picked. `Joan`, as Rose names the foundling, finds nobody.
+3. **A drag whose release never reaches the page goes on with no button held.** Pointing at the sentence then moves the comma, and that's remembered. I saw it only by leaving the release out, as a context menu might.
+4. **In a light high-contrast theme, the program's current card is nearly white on white,** and the piano's button is black on the film's black.
