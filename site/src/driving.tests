@@ -15,6 +15,13 @@ pub fn open_still(address: Str) -> BrowserTab {
   tab
 }
 
+pub fn come_back(tab: BrowserTab) -> BrowserTab {
+  tab.close()
+  open_still("/")
+}
+
+pub fn pear_count(tab: BrowserTab) -> Text { tab.texts(css(".choice .count"))[3] }
+
 pub fn open_sheet(address: Str) -> BrowserTab {
   tab = open_still(address)
   tab.click("Its three lives")

@@ -1,16 +1,10 @@
 import test_tabs { BrowserTab, css, role }
-import ../driving { open_still }
+import ../driving { come_back, open_still, pear_count }
 import ../rules/will
 
 with test_tabs
 
-fn come_back(tab: BrowserTab) -> BrowserTab {
-  tab.close()
-  open_still("/")
-}
-
 fn counts(tab: BrowserTab) -> List<Text> { tab.texts(css(".choice .count")) }
-fn pear_count(tab: BrowserTab) -> Text { counts(tab)[3] }
 fn news(tab: BrowserTab) -> Text { tab.texts(css(".news")).join("") }
 
 fn desk(tab: BrowserTab) -> Text {

@@ -1,0 +1,81 @@
+// The second half of a double press never acts on what has taken the first one's place.
+import test_tabs { BrowserTab, css, open_blank_tab, wait }
+import ../driving { come_back, open_still, pear_count }
+import ../vector { Vector }
+
+with test_tabs
+
+type Pointer = mouse | finger
+
+fn open_window(address: Str, width: Int, height: Int, pointer: Pointer) -> BrowserTab {
+  tab = open_blank_tab()
+  if pointer == :finger { tab.add_touch_screen() }
+  tab.set_reduced_motion(true)
+  tab.resize(width, height)
+  tab.visit(address)
+  tab.set_frame_rate(2)
+  wait(1s)
+  tab
+}
+
+// Presses whatever is at this spot of the window.
+fn press_at(tab: BrowserTab, spot: Vector, pointer: Pointer) {
+  y = spot.y - tab.bounding_box(css("html")).y
+  match pointer {
+    :mouse => {
+      tab.point_at(css("html"), spot.x, y)
+      tab.pointer_down()
+      tab.pointer_up()
+    }
+    :finger => {
+      tab.finger_down(css("html"), spot.x, y)
+      tab.finger_up()
+    }
+  }
+}
+
+fn double_press_at(tab: BrowserTab, spot: Vector, pointer: Pointer) {
+  press_at(tab, spot, pointer)
+  wait(120ms)
+  press_at(tab, spot, pointer)
+}
+
+fn middle_of(tab: BrowserTab, target: Str) -> Vector {
+  box = tab.bounding_box(target)
+  Vector(box.x + box.width / 2.0, box.y + box.height / 2.0)
+}
+
+// Scrolls until the target's middle is this far from the top of the window, or as near as it goes.
+fn scroll_to(tab: BrowserTab, target: Str, height: F64) {
+  tab.hover(target)
+  tab.scroll_by(target, 0.0, middle_of(tab, target).y - height)
+}
+
+fn card_for_1893() -> Text { css(".lives button", showing: "who keeps house for a judge") }
+
+test "on a phone, a double tap on a card plays its film and moves no comma" {
+  set_time_limit(120s)
+  tab = open_window("/", 390, 664, :finger)
+  tab.tap("Its three lives")
+  wait(1s)
+  scroll_to(tab, card_for_1893(), 476.0)
+  spot = middle_of(tab, card_for_1893())
+  expect (spot.y - 476.0).abs() < 1.0
+  double_press_at(tab, spot, :finger)
+  expect tab.address() == "/?copy=7&view=film" and tab.count(css(".put-back")) == 0
+  expect tab.has_text(css(".title-card"), "who keeps house for a judge") and tab.is_visible("Pause")
+  expect tab.attribute("The comma", "aria-valuetext") == "After Lee: Mary Ann Lee, and Rose"
+  expect pear_count(come_back(tab)) == "44,484"
+}
+
+test "a double click on Watch its forty years plays the film, and a later click leaves it" {
+  set_time_limit(120s)
+  tab = open_still("/")
+  tab.set_frame_rate(2)
+  tab.set_reduced_motion(each(true, false))
+  tab.double_click("Watch its forty years")
+  wait(2s)
+  expect tab.address() == "/?copy=7&view=film" and tab.is_visible("Pause")
+  tab.click("See the whole orchard")
+  expect tab.address() == "/?copy=7&view=orchard"
+}
