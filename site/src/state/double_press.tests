@@ -79,3 +79,74 @@ test "a double click on Watch its forty years plays the film, and a later click 
   tab.click("See the whole orchard")
   expect tab.address() == "/?copy=7&view=orchard"
 }
+
+// What the page shows and remembers, where it's scrolled to, and what has the focus.
+fn all_there_is(tab: BrowserTab) -> (Text, List<Text>, F64, List<Text>) {
+  (tab.screen(), tab.stored_keys(:local), tab.bounding_box(css("html")).y, tab.texts(css(":focus")))
+}
+
+// Presses the target, and expects that two more presses in that spot change nothing.
+fn expect_one_press(tab: BrowserTab, target: Str, pointer: Pointer) {
+  wait(1s)
+  spot = middle_of(tab, target)
+  press_at(tab, spot, pointer)
+  after_one = all_there_is(tab)
+  for _ in 0..2 {
+    press_at(tab, spot, pointer)
+    expect (target, spot, all_there_is(tab)) == (target, spot, after_one)
+  }
+
+  wait(1s)
+}
+
+// The steps are smaller than the sentence or a button is high, so each of those gets its turn.
+test "wherever a card is in the sheet, a double press does what one press does" {
+  set_time_limit(240s)
+  (width, height, pointer) = each((390, 664, Pointer.finger), (900, 800, :mouse))
+  tab = open_window("/?view=film", width, height, pointer)
+  for down in 60..430 by 30 {
+    tab.click("Its three lives")
+    scroll_to(tab, card_for_1893(), tab.bounding_box(css(".lives")).y + F64(down))
+    expect_one_press(tab, card_for_1893(), pointer)
+    expect tab.address() == "/?copy=7&view=film" and tab.is_visible("Pause")
+  }
+}
+
+test "wherever a line or Watch is in the window, a double press does what one press does" {
+  set_time_limit(240s)
+  (width, height, pointer) = each((390, 664, Pointer.finger), (900, 800, :mouse))
+  target = each(css("#scene-3 button"), "Watch its forty years")
+  tab = open_window("/?view=film", width, height, pointer)
+  for down in 30..height - 20 by 30 {
+    if target == "Watch its forty years" { tab.click("Back to the orchard") }
+    scroll_to(tab, target, F64(down))
+    expect_one_press(tab, target, pointer)
+    expect tab.address() == "/?copy=7&view=film" and tab.is_visible("Pause")
+  }
+}
+
+test "a double press on any other control that goes away does what one press does" {
+  set_time_limit(240s)
+  (width, height, pointer) = each((390, 664, Pointer.finger), (1280, 800, :mouse))
+  tab = open_window("/?copy=99000&view=film&sheet=open", width, height, pointer)
+  tab.hover("Close")
+  expect_one_press(tab, "Close", pointer)
+  tab.click("Its three lives")
+  for target in [
+    css(".reading-after_ann .outlook button"),
+    css(".put-back"),
+    css(".bead:nth-child(4)"),
+    "Back to the orchard",
+    "Watch its forty years",
+    "See the whole orchard",
+  ] {
+    tab.hover(target)
+    expect_one_press(tab, target, pointer)
+  }
+
+  tab.click("Whom Rose took in")
+  for target in [css("[role=option]", showing: "a soldier"), "Clear filters"] {
+    tab.hover(target)
+    expect_one_press(tab, target, pointer)
+  }
+}
