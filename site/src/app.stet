@@ -1,6 +1,7 @@
 // And Rose: a hundred thousand copies of one will, and the farm that each of them leaves.
 import widgets/tooltips
 import ./state/address
+import ./state/double_press
 import ./state/estate
 import ./state/memory
 import ./state/screening
@@ -15,6 +16,7 @@ claim never uses Storage.set except [memory.keep]
 claim never uses memory.keep except [estate.move_comma, estate.put_all_back]
 
 task open_address { address.follow() }
+task hear_presses { double_press.listen() }
 
 // A key that's held down to close the sheet mustn't go on to leave the film.
 fn escape(event: KeyEvent) {

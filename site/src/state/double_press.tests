@@ -5,6 +5,9 @@ import ../vector { Vector }
 
 with test_tabs
 
+// Presses that are this far apart are single ones, even at two frames a second.
+const pause = 1100ms
+
 type Pointer = mouse | finger
 
 fn open_window(address: Str, width: Int, height: Int, pointer: Pointer) -> BrowserTab {
@@ -14,7 +17,7 @@ fn open_window(address: Str, width: Int, height: Int, pointer: Pointer) -> Brows
   tab.resize(width, height)
   tab.visit(address)
   tab.set_frame_rate(2)
-  wait(1s)
+  wait(pause)
   tab
 }
 
@@ -57,7 +60,7 @@ test "on a phone, a double tap on a card plays its film and moves no comma" {
   set_time_limit(120s)
   tab = open_window("/", 390, 664, :finger)
   tab.tap("Its three lives")
-  wait(1s)
+  wait(pause)
   scroll_to(tab, card_for_1893(), 476.0)
   spot = middle_of(tab, card_for_1893())
   expect (spot.y - 476.0).abs() < 1.0
@@ -82,12 +85,17 @@ test "a double click on Watch its forty years plays the film, and a later click 
 
 // What the page shows and remembers, where it's scrolled to, and what has the focus.
 fn all_there_is(tab: BrowserTab) -> (Text, List<Text>, F64, List<Text>) {
-  (tab.screen(), tab.stored_keys(:local), tab.bounding_box(css("html")).y, tab.texts(css(":focus")))
+  (
+    tab.screen(),
+    tab.stored_keys(:local),
+    tab.bounding_box(css("html")).y,
+    tab.texts(css(":focus:not(input)")),
+  )
 }
 
 // Presses the target, and expects that two more presses in that spot change nothing.
 fn expect_one_press(tab: BrowserTab, target: Str, pointer: Pointer) {
-  wait(1s)
+  wait(pause)
   spot = middle_of(tab, target)
   press_at(tab, spot, pointer)
   after_one = all_there_is(tab)
@@ -95,8 +103,6 @@ fn expect_one_press(tab: BrowserTab, target: Str, pointer: Pointer) {
     press_at(tab, spot, pointer)
     expect (target, spot, all_there_is(tab)) == (target, spot, after_one)
   }
-
-  wait(1s)
 }
 
 // The steps are smaller than the sentence or a button is high, so each of those gets its turn.
@@ -105,7 +111,7 @@ test "wherever a card is in the sheet, a double press does what one press does" 
   (width, height, pointer) = each((390, 664, Pointer.finger), (900, 800, :mouse))
   tab = open_window("/?view=film", width, height, pointer)
   for down in 60..430 by 30 {
-    tab.click("Its three lives")
+    tab.press_in("Its three lives", "enter")
     scroll_to(tab, card_for_1893(), tab.bounding_box(css(".lives")).y + F64(down))
     expect_one_press(tab, card_for_1893(), pointer)
     expect tab.address() == "/?copy=7&view=film" and tab.is_visible("Pause")
@@ -118,7 +124,7 @@ test "wherever a line or Watch is in the window, a double press does what one pr
   target = each(css("#scene-3 button"), "Watch its forty years")
   tab = open_window("/?view=film", width, height, pointer)
   for down in 30..height - 20 by 30 {
-    if target == "Watch its forty years" { tab.click("Back to the orchard") }
+    if target == "Watch its forty years" { tab.press("escape") }
     scroll_to(tab, target, F64(down))
     expect_one_press(tab, target, pointer)
     expect tab.address() == "/?copy=7&view=film" and tab.is_visible("Pause")
@@ -131,7 +137,7 @@ test "a double press on any other control that goes away does what one press doe
   tab = open_window("/?copy=99000&view=film&sheet=open", width, height, pointer)
   tab.hover("Close")
   expect_one_press(tab, "Close", pointer)
-  tab.click("Its three lives")
+  tab.press_in("Its three lives", "enter")
   for target in [
     css(".reading-after_ann .outlook button"),
     css(".put-back"),
@@ -144,9 +150,73 @@ test "a double press on any other control that goes away does what one press doe
     expect_one_press(tab, target, pointer)
   }
 
-  tab.click("Whom Rose took in")
+  tab.type("Whom Rose took in", "a")
   for target in [css("[role=option]", showing: "a soldier"), "Clear filters"] {
     tab.hover(target)
     expect_one_press(tab, target, pointer)
   }
+}
+
+test "a second half comes within half a second and 24 pixels, and any other press counts" {
+  set_time_limit(120s)
+  tab = open_still("/")
+  spot = middle_of(tab, "Watch its forty years")
+  for (gap, across, shown) in [
+    (490ms, 23.0, "film"),
+    (540ms, 0.0, "orchard"),
+    (0ms, 25.0, "orchard"),
+  ] {
+    press_at(tab, spot, :mouse)
+    wait(gap)
+    press_at(tab, spot + Vector(across, 0.0), :mouse)
+    expect tab.address() == "/?copy=7&view={shown}"
+    tab.press("escape")
+    wait(pause)
+  }
+}
+
+test "a key counts at once, even after a second half that was stopped" {
+  tab = open_still("/")
+  tab.click("Watch its forty years")
+  tab.pointer_down()
+  tab.point_at(css("html"), 100.0, 50.0)
+  tab.press_in("See the whole orchard", "enter")
+  expect tab.address() == "/?copy=7&view=orchard"
+}
+
+test "a button that stays where it is counts every press" {
+  set_time_limit(120s)
+  pointer = each(Pointer.mouse, :finger)
+  tab = open_window("/", 1280, 800, pointer)
+  double_press_at(tab, middle_of(tab, "The pear tree survived"), pointer)
+  expect not tab.is_checked("The pear tree survived")
+  double_press_at(tab, middle_of(tab, "Zoom in"), pointer)
+  press_at(tab, middle_of(tab, "Zoom out"), pointer)
+  expect tab.is_enabled("Zoom out")
+  press_at(tab, middle_of(tab, "Zoom out"), pointer)
+  expect tab.is_disabled("Zoom out")
+  for _ in 0..2 { double_press_at(tab, middle_of(tab, css(".next")), pointer) }
+  double_press_at(tab, middle_of(tab, "Pause"), pointer)
+  expect tab.address() == "/?copy=11&view=film" and tab.is_visible("Pause")
+}
+
+test "quick presses on neighbors that haven't moved all count" {
+  tab = open_still("/?copy=21")
+  for number in [13, 7, 3, 1] {
+    // Each press is less than a bead's 24 pixels from the last.
+    tab.point_at("Copy No. {number}", 16.0 - F64(number), 12.0)
+    tab.pointer_down()
+    tab.pointer_up()
+    expect tab.address() == "/?copy={number}&view=orchard"
+  }
+}
+
+// The end of the film's slider takes the place of that edge.
+test "pressing on at the edge of + starts a film, and doesn't skip it" {
+  set_time_limit(120s)
+  pointer = each(Pointer.mouse, :finger)
+  tab = open_window("/", 1280, 800, pointer)
+  edge = middle_of(tab, "Zoom in") - Vector(14.0, 0.0)
+  for _ in 0..8 { press_at(tab, edge, pointer) }
+  expect tab.value("The forty years") == "0" and tab.is_visible("Pause")
 }

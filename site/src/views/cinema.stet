@@ -1,9 +1,11 @@
 // What's laid over and beside a film: its title cards, its controls and its program.
+import browser
 import icons { Icon }
 import page
 import ../film/cards
 import ../film/reel
 import ../rules/story
+import ../state/double_press
 import ../state/estate
 import ../state/pianist
 import ../state/screening
@@ -48,6 +50,7 @@ pub view Controls() {
       step="10"
       value={screening.frame}
       on.input={screening.seek(value)}
+      on.mount={double_press.listen_to_slider(element)}
     />
     <span class="year">{@year}</span>
     <button

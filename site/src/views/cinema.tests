@@ -45,6 +45,8 @@ test "every card in another farm's program is the one that its film shows" {
   fate = fate_of(20, :after_mary)
   expect program(tab) == story.scenes(fate).map(scene => cards.words(fate, scene))
   for index, card in program(tab) {
+    // The list may have scrolled this line to where the last one was pressed.
+    wait(600ms)
     tab.click(css("#scene-{index} button"))
     expect tab.texts(css(".title-card p")) == [card]
   }

@@ -40,6 +40,7 @@ pub view Desk() {
         <button
           class="go"
           class.primary={not screening.is_watching}
+          data-job={if screening.is_watching { "leave" } else { "watch" }}
           on.click={
             if screening.is_watching {
               screening.zoom_by(0.0)

@@ -5,6 +5,7 @@ import extra/gestures
 import extra/zoomable/buttons
 import ../orchard/painter
 import ../orchard/pressing
+import ../state/double_press
 import ../state/estate
 import ../state/screening
 import ../state/search
@@ -16,13 +17,11 @@ import ./picture
 import ./three_lives
 
 var pointers = gestures.Pointers()
-var taps = gestures.Taps()
 
 fn tap(event: PointerEvent) {
-  is_double = @taps.is_double(event)
   if screening.is_watching {
     // The second half of a double click mustn't pause the film that the first half began.
-    if screening.iris == 1.0 and not is_double { screening.play_or_pause() }
+    if screening.iris == 1.0 and not double_press.is_second_half { screening.play_or_pause() }
     return
   }
 
@@ -31,11 +30,6 @@ fn tap(event: PointerEvent) {
   pixel = Vector(event.x, event.y)
   id = pressing.farm_at(estate.orchard, viewpoint.camera, pixel, search.passing) else return
   if id == estate.chosen { screening.watch(id) } else { estate.choose(id) }
-}
-
-// A card starts its film at the first half of a double click, and the canvas gets the second.
-fn note_tap_on_sheet(event: PointerEvent) {
-  if sheet.is_open { _ = @taps.is_double(event) }
 }
 
 // The keyboard has no pointer, so Enter chooses the farm that's nearest to the middle of the frame.
@@ -61,13 +55,7 @@ fn turn_wheel(event: PointerEvent) {
 }
 
 pub view Stage() {
-  <section
-    id="stage"
-    class="stage"
-    class.covered={sheet.is_open}
-    aria-label="The orchard"
-    on.pointerup={note_tap_on_sheet(event)}
-  >
+  <section id="stage" class="stage" class.covered={sheet.is_open} aria-label="The orchard">
     <canvas
       class.watching={screening.is_watching}
       role="img"
