@@ -1,6 +1,6 @@
 import test_tabs { BrowserTab, css, role }
 import ../driving { come_back, open_still, pear_count }
-import ../rules/will
+import ../rules/will { Comma }
 
 with test_tabs
 
@@ -116,6 +116,48 @@ test "a drag is remembered before it's let go, and so is calling it off" {
   expect pear_count(come_back(tab)) == "46,162"
 }
 
+type Ending = escape | interruption | release
+
+// Takes hold of the comma, or drags it on, at one of its places.
+fn hold(tab: BrowserTab, place: Comma, is_touch: Bool, is_held: Bool) {
+  x = [110.0, 205.0, 290.0][Int(place)]
+  match (is_touch, is_held) {
+    (true, false) => tab.finger_down("The comma", x, 30.0)
+    (true, true) => tab.finger_move("The comma", x, 30.0)
+    (false, _) => tab.point_at("The comma", x, 30.0)
+  }
+
+  if not is_touch and not is_held { tab.pointer_down() }
+}
+
+// Only a touch can be interrupted.
+fn drag(tab: BrowserTab, path: [Comma], ending: Ending) {
+  for turn, place in path { hold(tab, place, ending == :interruption, turn > 0) }
+}
+
+fn end_drag(tab: BrowserTab, ending: Ending) {
+  if ending == :escape { tab.press("escape") }
+  if ending == :interruption { tab.cancel_touch() } else { tab.pointer_up() }
+}
+
+test "at a friend's address, a drag replaces my commas only if it's let go somewhere new" {
+  set_time_limit(120s)
+  (ending, last, shown, remembered) = each(
+    (Ending.escape, Comma.after_ann, "44,710", "46,162"),
+    (:interruption, :after_ann, "44,710", "46,162"),
+    (:release, :after_mary, "44,710", "46,162"),
+    (:release, :after_ann, "44,805", "44,805"),
+  )
+  tab = after_one_move()
+  tab.visit("/?copy=26&moved=26.Mary")
+  drag(tab, [:after_mary, :after_ann], ending)
+  expect pear_count(tab) == "44,805"
+  hold(tab, last, ending == :interruption, true)
+  end_drag(tab, ending)
+  expect pear_count(tab) == shown
+  expect pear_count(come_back(tab)) == remembered
+}
+
 fn expect_no_error(tab: BrowserTab) {
   expect tab.count(role(:alert)) == 0 and tab.browser_messages().is_empty()
 }
@@ -158,7 +200,7 @@ test "nonsense brings nothing back, and is left alone until the next change repl
 test "the line about my commas is clear of Put back, and of the sheet's columns, at any width" {
   set_time_limit(240s)
   tab = open_still("/")
-  moves = List.filled_by(100, turn => Move { id: 9 * turn, to: will.Comma.all[turn % 3] })
+  moves = List.filled_by(100, turn => Move { id: 9 * turn, to: Comma.all[turn % 3] })
   tab.store(:local, storage_key, link.write_moves(moves))
   tab.visit(each("/", "/?sheet=open"))
   expect tab.is_visible("Put back 72 commas")
