@@ -158,6 +158,59 @@ test "at a friend's address, a drag replaces my commas only if it's let go somew
   expect pear_count(come_back(tab)) == remembered
 }
 
+// No tab in these tests shows this comma, so any write at all would replace it.
+const mine = "3.Ann"
+
+fn place_shown(tab: BrowserTab) -> Comma {
+  Comma.all.first_where(comma => desk(tab).ends_with(comma.sentence)) else panic("it has a comma")
+}
+
+test "however a drag goes, what's remembered changes only as it's let go somewhere new" {
+  set_time_limit(240s)
+  ending = each(Ending.escape, :interruption, :release)
+  tab = open_still("/?copy=1&moved=1.Lee")
+  for from in Comma.all {
+    for path in Comma.all.flat_map(first => Comma.all.map(last => [first, last])) {
+      while place_shown(tab) != from {
+        tab.press_in("The comma", if Int(place_shown(tab)) < Int(from) { "right" } else { "left" })
+      }
+
+      tab.store(:local, storage_key, mine)
+      drag(tab, path, ending)
+      expect place_shown(tab) == path[1] and tab.stored(:local, storage_key) == mine
+      end_drag(tab, ending)
+      left = if ending == :release { path[1] } else { from }
+      as_left = if left == :after_lee { none } else { some("1.{left.follows}") }
+      expect place_shown(tab) == left
+      expect tab.stored(:local, storage_key) == if left == from { some(mine) } else { as_left }
+    }
+  }
+}
+
+test "whatever else is done during a drag, the commas that are left are the ones remembered" {
+  set_time_limit(120s)
+  (control, key, ending, address, remembered) = each<(Text, Text, Ending, Text, Text?)>(
+    ("The comma", "home", :escape, "/?copy=21&view=orchard&moved=26.Mary", mine),
+    ("The comma", "end", :release, "/?copy=21&view=orchard&moved=26.Mary", mine),
+    (
+      "The comma",
+      "home",
+      :release,
+      "/?copy=21&view=orchard&moved=21.Mary_26.Mary",
+      "21.Mary_26.Mary",
+    ),
+    ("Copy No. 7", "enter", :release, "/?copy=7&view=orchard&moved=26.Mary", mine),
+    (css(".put-back"), "enter", :escape, "/?copy=21&view=orchard", none),
+  )
+  tab = open_still("/?copy=21&moved=26.Mary")
+  tab.store(:local, storage_key, mine)
+  drag(tab, [:after_lee, :after_ann], ending)
+  tab.press_in(control, key)
+  tab.focus("The comma")
+  end_drag(tab, ending)
+  expect tab.address() == address and tab.stored(:local, storage_key) == remembered
+}
+
 fn expect_no_error(tab: BrowserTab) {
   expect tab.count(role(:alert)) == 0 and tab.browser_messages().is_empty()
 }
