@@ -41,7 +41,7 @@ The proofs cover how the answers are worked out, for every farm and every move. 
 | An address that has moves shows the same lives to whoever opens it. | The farm's number and the moves read back as they were written, and those moves rebuild every comma. No address crashes the code that reads it, or gives a copy that doesn't exist. | That a new version of the page has the same copies and lives (see *Reshaping a tree*). |
 | The second half of a double press never acts on what has taken the first one's place. | Nothing. | Cards, lines and *Watch its forty years* at every height of a phone and a narrow window, and the other controls that go away. |
 | Your commas come back just where you left them. | However they lie, the text that's written for them rebuilds every comma, with the same number on *Put back*. If any part of a text can't be read, none of it is used. | That the browser is given that text at each change, and that it's used just when the address has no moves. Several tabs, a storage that's full or garbled, and a new version of the page. |
-| Only changing a comma changes what's remembered. | Only the code for a move and for *Put back* can change what's remembered. Reading the address and bringing your commas back never do. | That nothing else sets off a move or *Put back* while the page opens or you look around. That a comma moved to where it already is doesn't count. |
+| Only a change that you make and don't call off changes what's remembered. | Only the code for a move, for letting go of a drag and for *Put back* can change what's remembered. Reading the address, bringing your commas back, dragging and calling a drag off never do. | That nothing else sets off those three while the page opens or you look around. That a comma that's moved to where it already is, or let go where it began, doesn't count. |
 
 The last rule's proof rests on Stet's experimental model of a page. The others are about the plain functions in site/src/rules, film/cards.stet, film/lives.stet, film/reel.stet and orchard/ripple.stet. They say what an answer is, but only the address's reader is proved never to crash instead. That the page passes a real copy's number, and a comma for every copy, is checked as it runs wherever the compiler can't show it.
 
@@ -62,8 +62,9 @@ The orchard's layout, the camera, which farm a press picks, the size and spacing
 Only the commas are remembered, in this browser alone. The chosen farm, the filters, the zoom, the film and the sheet aren't.
 
 - **When your commas come back, all 100,000 are just where you left them.**
-- **Only changing a comma changes what's remembered.** Opening the page and looking around never does, even at an address that has moves.
-- Each change, by any means, replaces what was remembered with all the commas as they then lie. So a change at an address that someone sent you keeps their moves in place of yours, and *Put back* leaves nothing to bring back. A drag that's called off counts too, if the comma had changed places.
+- **Only a change that you make and don't call off changes what's remembered.** Opening the page and looking around never does, even at an address that has moves.
+- Each change, by any means, replaces what was remembered with all the commas as they then lie. So a change at an address that someone sent you keeps their moves in place of yours, and *Put back* leaves nothing to bring back.
+- A drag is a change only once it's let go somewhere new, and a key that moves the comma meanwhile is part of it. Escape, an interrupted touch or putting another copy on the desk calls it off. That leaves what's remembered as it was, and so does letting go where it began.
 - They come back when the page opens with no moves in its address, or none that can be read. If the address has moves, just those are made. So an address that names only a farm shows it with the commas of whoever opens it.
 - When they come back, the line that would count the changed lamps says how many, as *Put back* counts them. The address then holds them, so a reload opens it like any other that has moves. Like an address's, they take about 5 ms each to make.
 - A tab that's already open doesn't follow another. The last change is the one remembered, whichever tab made it.

@@ -11,9 +11,9 @@ import ./views/desk { Desk }
 import ./views/filters { Filters, Found }
 import ./views/stage { Stage }
 
-// Only moving a comma or putting them all back changes what's remembered.
+// Only moving a comma, letting a dragged one go or putting them all back changes what's remembered.
 claim never uses Storage.set except [memory.keep]
-claim never uses memory.keep except [estate.move_comma, estate.put_all_back]
+claim never uses memory.keep except [estate.move_comma, estate.let_go, estate.put_all_back]
 
 task open_address { address.follow() }
 task hear_presses { double_press.listen() }

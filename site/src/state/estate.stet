@@ -16,6 +16,9 @@ var as_copied = punctuation.as_copied(@orchard.lineage, clerks_seed)
 pub var commas = copy @as_copied
 pub var chosen = first_choice
 
+// While a comma is being dragged, this is the move that would take it back to where it began.
+var way_back: Move? = none
+
 // The bare trees come into leaf when the page opens. A copy has appeared if its reach is within
 // this.
 pub var grown = 0.0
@@ -33,16 +36,50 @@ pub live moves = punctuation.moves_between(@orchard.lineage, @as_copied, @commas
 // People count copies from 1.
 pub fn number(id: Int) -> Text { "No. {(id + 1).with_commas()}" }
 
-pub fn choose(id: Int) { @chosen = id }
+pub fn choose(id: Int) {
+  // The sentence that's being dragged leaves the desk, so it can never be let go.
+  if id != @chosen { call_off_drag() }
+  @chosen = id
+}
 
 pub fn move_comma(move: Move) {
   claim before memory.keep(_) { change_to called }
   claim after change_to(_) returned _ { memory.keep called }
 
-  if move.to != @commas[move.id] {
-    change_to(punctuation.moved(@orchard.lineage, @commas, move))
-    memory.keep(@moves)
-  }
+  if show(move) { remember() }
+}
+
+// A drag shows at once, and isn't remembered until it's let go.
+pub fn drag_comma(to: Comma) {
+  claim never uses Storage.set
+
+  if @way_back is none { @way_back = Move { id: @chosen, to: @comma } }
+  _ = show(Move { id: @chosen, to })
+}
+
+pub fn call_off_drag() {
+  claim never uses Storage.set
+
+  if @way_back.take() is some(back) { _ = show(back) }
+}
+
+pub fn let_go() {
+  claim before memory.keep(_) { (old @way_back) is some(back) and back.to != (old @commas)[back.id] }
+
+  if @way_back.take() is some(back) and back.to != @commas[back.id] { remember() }
+}
+
+// Returns false if the comma is there already.
+fn show(move: Move) -> Bool {
+  if move.to == @commas[move.id] { return false }
+  change_to(punctuation.moved(@orchard.lineage, @commas, move))
+  true
+}
+
+// A drag that's under way can't be called off past this.
+fn remember() {
+  @way_back = none
+  memory.keep(@moves)
 }
 
 // The moves that the page opens with are shown and counted as one change, and aren't remembered.
@@ -63,7 +100,7 @@ table welcome(move_count: Int) -> Text {
 
 pub fn put_all_back() {
   change_to(@as_copied)
-  memory.keep(@moves)
+  remember()
 }
 
 fn change_to(take after: List<Comma>) {

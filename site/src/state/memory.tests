@@ -105,17 +105,6 @@ test "my commas come back under whatever else an address names, unless it has a 
   expect pear_count(tab) == "44,484" and news(tab) == ""
 }
 
-test "a drag is remembered before it's let go, and so is calling it off" {
-  set_time_limit(120s)
-  tab = after_one_move()
-  tab.point_at("The comma", 20.0, 30.0)
-  tab.pointer_down()
-  expect tab.stored(:local, storage_key) == "7.Mary"
-  tab.press("escape")
-  tab.pointer_up()
-  expect pear_count(come_back(tab)) == "46,162"
-}
-
 type Ending = escape | interruption | release
 
 // Takes hold of the comma, or drags it on, at one of its places.
@@ -187,7 +176,7 @@ test "however a drag goes, what's remembered changes only as it's let go somewhe
   }
 }
 
-test "whatever else is done during a drag, the commas that are left are the ones remembered" {
+test "during a drag, a key is part of it, another copy calls it off, and Put back is a change" {
   set_time_limit(120s)
   (control, key, ending, address, remembered) = each<(Text, Text, Ending, Text, Text?)>(
     ("The comma", "home", :escape, "/?copy=21&view=orchard&moved=26.Mary", mine),

@@ -16,6 +16,9 @@ pub view Desk() {
         key={estate.chosen}
         comma={estate.comma}
         on.move={estate.move_comma(Move { id: estate.chosen, to: value })}
+        on.pull={estate.drag_comma(value)}
+        on.let_go={estate.let_go()}
+        on.call_off={estate.call_off_drag()}
       />
       <small>"Drag the comma. {reach_of(estate.orchard.descendants[estate.chosen])}"</small>
     </div>

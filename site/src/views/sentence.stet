@@ -6,14 +6,15 @@ import ../rules/will { Comma }
 const overshoot = 70.0
 
 // `offset` is how far the pointer has pulled the comma from the place where it now counts.
-data Drag { pointer: Int, from: Comma, offset: F64 = 0.0 }
+data Drag { pointer: Int, offset: F64 = 0.0 }
 
-pub view Sentence(comma: Comma, on.move: Comma) {
+// A drag calls `on.pull` as it goes, and ends with `on.let_go` or `on.call_off`.
+pub view Sentence(comma: Comma, on.move: Comma, on.pull: Comma, on.let_go, on.call_off) {
   var drag: Drag? = none
 
   fn grab(event: PointerEvent) {
     if event.button != 0 or @drag is not none { return }
-    @drag = Drag { pointer: event.id, from: comma }
+    @drag = Drag { pointer: event.id }
     follow(event)
   }
 
@@ -27,20 +28,31 @@ pub view Sentence(comma: Comma, on.move: Comma) {
       offset: (event.client_x - middle_of(place)).clamp(-overshoot, overshoot),
     }
 
-    on.move(place)
+    on.pull(place)
+  }
+
+  fn release(event: PointerEvent) {
+    if @drag?.pointer != event.id { return }
+    @drag = none
+    on.let_go()
   }
 
   fn abandon() {
-    if @drag.take() is some(held) { on.move(held.from) }
+    if @drag.take() is not none { on.call_off() }
+  }
+
+  // A key that's pressed during a drag is part of it.
+  fn step(to: Comma) {
+    if @drag is none { on.move(to) } else { on.pull(to) }
   }
 
   fn press(event: KeyEvent) {
     if event.alt or event.ctrl or event.meta { return }
     match event.key {
-      "ArrowLeft" | "ArrowDown" => on.move(Comma.all.get(Int(comma) - 1) else comma)
-      "ArrowRight" | "ArrowUp" => on.move(Comma.all.get(Int(comma) + 1) else comma)
-      "Home" => on.move(:after_mary)
-      "End" => on.move(:after_lee)
+      "ArrowLeft" | "ArrowDown" => step(Comma.all.get(Int(comma) - 1) else comma)
+      "ArrowRight" | "ArrowUp" => step(Comma.all.get(Int(comma) + 1) else comma)
+      "Home" => step(:after_mary)
+      "End" => step(:after_lee)
       "Escape" if @drag is not none => abandon()
       else => return
     }
@@ -61,7 +73,7 @@ pub view Sentence(comma: Comma, on.move: Comma) {
     aria-valuetext="After {comma.follows}: {comma.sentence}"
     on.pointerdown={grab(event)}
     on.pointermove={follow(event)}
-    on.pointerup={if @drag?.pointer == event.id { @drag = none }}
+    on.pointerup={release(event)}
     on.pointercancel={abandon()}
     on.keydown={press(event)}
   >
