@@ -1,4 +1,4 @@
-import test_tabs { BrowserTab, css, role }
+import test_tabs { BrowserTab, css, open_tab, role, wait }
 import ../driving { come_back, open_still, pear_count }
 import ../rules/will { Comma }
 
@@ -103,6 +103,40 @@ test "my commas come back under whatever else an address names, unless it has a 
   // This is a move, though the clerks left that comma there too.
   tab.visit("/?moved=7.Lee")
   expect pear_count(tab) == "44,484" and news(tab) == ""
+}
+
+test "an address that names a copy shows the clerks' commas, and leaves mine remembered" {
+  set_time_limit(120s)
+  tab = after_one_move()
+  tab.visit("/?copy=21&view=film")
+  expect desk(tab) == "Copy No. 21: Mary Ann Lee, and Rose" and tab.count(css(".put-back")) == 0
+  expect news(tab) == "" and tab.address() == "/?copy=21&view=film"
+  for address in ["/", "/?sheet=open", "/?copy=100001"] {
+    tab.visit(address)
+    expect pear_count(tab) == "46,162"
+  }
+}
+
+test "a reload shows a tab's own commas, whatever another tab has moved" {
+  set_time_limit(120s)
+  first = open_still("/")
+  second = open_still("/")
+  first.press_in("The comma", "left")
+  second.reload()
+  first.reload()
+  expect pear_count(second) == "44,484" and pear_count(first) == "46,162"
+}
+
+test "no animation changes what's remembered, at an address or when I come back" {
+  set_time_limit(240s)
+  var tab = after_one_move()
+  for (address, count) in [("/?copy=7&view=orchard", "44,484"), ("/", "46,162"), ("/", "46,162")] {
+    tab.close()
+    tab = open_tab(address)
+    tab.set_frame_rate(2)
+    wait(10s)
+    expect pear_count(tab) == count
+  }
 }
 
 type Ending = escape | interruption | release
