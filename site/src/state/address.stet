@@ -14,6 +14,13 @@ pub fn follow() {
   // Opening the page never changes what's remembered.
   claim never uses Storage.set
 
+  // Every address that the page writes names a copy, and none of those can depend on its reader.
+  claim before Storage.get(_, _) {
+    any router.query(name) returned text {
+      name == "copy" and link.read_id(text else "", (old estate.commas).size) is none
+    }
+  }
+
   count = estate.commas.size
   moves = link.read_moves(router.query("moved") else "", count)
   if moves.is_empty() { estate.bring_back() } else { estate.open_with(moves) }

@@ -1,4 +1,4 @@
-import test_tabs { css, wait }
+import test_tabs { BrowserTab, css, open_blank_tab, wait }
 import ../driving { click_farm, open_still, reading_shown }
 import ../orchard/planting
 import ../rules/commas { Move }
@@ -107,5 +107,26 @@ test "an address tells of just the houses that aren't as the clerks left them" {
     news = if changed == 0 { "" } else { "The lamps changed in {changed.with_commas()} houses." }
     tab.visit("/?moved={link.write_moves([first, second])}")
     expect tab.texts(css(".news")).join("") == news
+  }
+}
+
+fn lives_shown(tab: BrowserTab) -> List<Text> {
+  tab.texts(css(".desk, .choice .count, .program, .lives, .put-back"))
+}
+
+// This goes through each form of address, with moves and without.
+test "every address that the page writes shows the same lives, whatever its reader remembers" {
+  set_time_limit(240s)
+  sender = open_still("/")
+  reader = open_blank_tab(browser: "a friend’s")
+  reader.set_reduced_motion(true)
+  reader.store(:local, "and-rose.moved", "1.Ann")
+  reader.visit("/")
+  expect reader.is_visible("Put back 1 comma")
+  if each(false, true) { sender.press_in("The comma", "home") }
+  for control in ["Copy No. 3", "Its three lives", "Watch its forty years", "Its three lives"] {
+    sender.press_in(control, "enter")
+    reader.visit(sender.address())
+    expect lives_shown(reader) == lives_shown(sender) and reader.address() == sender.address()
   }
 }

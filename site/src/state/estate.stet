@@ -64,7 +64,9 @@ pub fn call_off_drag() {
 }
 
 pub fn let_go() {
-  claim before memory.keep(_) { (old @way_back) is some(back) and back.to != (old @commas)[back.id] }
+  claim before memory.keep(_) {
+    (old @way_back) is some(back) and back.to != (old @commas)[back.id]
+  }
 
   if @way_back.take() is some(back) and back.to != @commas[back.id] { remember() }
 }
