@@ -20,7 +20,7 @@ It's written in Stet, whose pages are experimental, and has been tried only in C
 - **A double press** on a card, a line of the program or *Watch its forty years* does what one press does (see *Double presses*).
 - On the canvas, the arrows, +, - and 0 move the view, and Enter picks the farm in the middle. Keys that come with Alt, Ctrl or Cmd are left to the browser.
 - Point at a name on the desk, or tab to it, to learn who that is.
-- The address holds the chosen farm, your moved commas and whether the sheet is open, so you can send it to someone. It doesn't hold the filters, the zoom or the place in a film, so a reload loses those. There's no limit on its moves, and opening it takes about 5 ms for each.
+- The address holds the chosen farm, your moved commas and whether the sheet is open, so you can send it to someone. It doesn't hold the filters, the zoom or the place in a film, so a reload loses those. The page puts no limit on its moves, but a server may refuse a very long address. Opening one takes about 5 ms for each move.
 - The browser remembers your commas until you come back (see *What's remembered*).
 
 ## The rules that it keeps
@@ -38,12 +38,12 @@ The proofs cover how the answers are worked out, for every farm and every move. 
 | The sheet's cards tell the truth. | Each column has just the cards of that life's film, in their order and with their years. A card is shown once for all three just when its words are the same in each. | |
 | The sheet's forecast tells the truth. | It counts exactly the houses whose lamps would change, and the farms that would gain and lose each of the four things. With a filter on, it counts exactly the farms that would be lit and dimmed. | |
 | Looking at the sheet changes nothing. | Nothing. | That the address, the page's words and a strip of the picture are the same after it's closed, and that a film waits under it. No test listens for the piano stopping. |
-| An address that has moves shows the same lives to whoever opens it. | The farm's number and the moves read back as they were written, and those moves rebuild every comma. No address crashes the code that reads it, or gives a copy that doesn't exist. | That a new version of the page has the same copies and lives (see *Reshaping a tree*). |
+| An address that the page writes shows the same lives to whoever opens it. | The farm's number and the moves read back as they were written, and those moves rebuild every comma. What's remembered is never read at an address that names a copy. No address crashes the code that reads it, or gives a copy that doesn't exist. | That the page writes the copy and the moves into every address. That a new version of the page has the same copies and lives (see *Reshaping a tree*). |
 | The second half of a double press never acts on what has taken the first one's place. | Nothing. | Cards, lines and *Watch its forty years* at every height of a phone and a narrow window, and the other controls that go away. |
-| Your commas come back just where you left them. | However they lie, the text that's written for them rebuilds every comma, with the same number on *Put back*. If any part of a text can't be read, none of it is used. | That the browser is given that text at each change, and that it's used just when the address has no moves. Several tabs, a storage that's full or garbled, and a new version of the page. |
+| Your commas come back just where you left them. | However they lie, the text that's written for them rebuilds every comma, with the same number on *Put back*. If any part of a text can't be read, none of it is used. | That the browser is given that text at each change, and that it's used just when the address has no copy and no moves. Several tabs, a storage that's full or garbled, and a new version of the page. |
 | Only a change that you make and don't call off changes what's remembered. | Only the code for a move, for letting go of a drag and for *Put back* can change what's remembered. Reading the address, bringing your commas back, dragging and calling a drag off never do. | That nothing else sets off those three while the page opens or you look around. That a comma that's moved to where it already is, or let go where it began, doesn't count. |
 
-The last rule's proof rests on Stet's experimental model of a page. The others are about the plain functions in site/src/rules, film/cards.stet, film/lives.stet, film/reel.stet and orchard/ripple.stet. They say what an answer is, but only the address's reader is proved never to crash instead. That the page passes a real copy's number, and a comma for every copy, is checked as it runs wherever the compiler can't show it.
+The proofs about when the memory is read and written rest on Stet's experimental model of a page. The others are about the plain functions in site/src/rules, film/cards.stet, film/lives.stet, film/reel.stet and orchard/ripple.stet. They say what an answer is, but only the address's reader is proved never to crash instead. That the page passes a real copy's number, and a comma for every copy, is checked as it runs wherever the compiler can't show it.
 
 The orchard's layout, the camera, which farm a press picks, the size and spacing of the puppets' names and the timing within a scene are only tested. Each scene's weather is tested against its card, and each puppet has its own hat, but no test looks at how they're drawn. The piano's notes are tested, but nobody has listened to it.
 
@@ -62,12 +62,12 @@ The orchard's layout, the camera, which farm a press picks, the size and spacing
 Only the commas are remembered, in this browser alone. The chosen farm, the filters, the zoom, the film and the sheet aren't.
 
 - **When your commas come back, all 100,000 are just where you left them.**
-- **Only a change that you make and don't call off changes what's remembered.** Opening the page and looking around never does, even at an address that has moves.
+- **Only a change that you make and don't call off changes what's remembered.** Opening the page and looking around never does, even at an address that someone sent.
 - Each change, by any means, replaces what was remembered with all the commas as they then lie. So a change at an address that someone sent you keeps their moves in place of yours, and *Put back* leaves nothing to bring back.
 - A drag is a change only once it's let go somewhere new, and a key that moves the comma meanwhile is part of it. Escape, an interrupted touch or putting another copy on the desk calls it off. That leaves what's remembered as it was, and so does letting go where it began.
-- They come back when the page opens with no moves in its address, or none that can be read. If the address has moves, just those are made. So an address that names only a farm shows it with the commas of whoever opens it.
-- When they come back, the line that would count the changed lamps says how many, as *Put back* counts them. The address then holds them, so a reload opens it like any other that has moves. Like an address's, they take about 5 ms each to make.
-- A tab that's already open doesn't follow another. The last change is the one remembered, whichever tab made it.
+- They come back only when the address names no copy and has no moves. A copy or a move that can't be read doesn't count. Any other address shows the clerks' commas with just its own moves, and the page always writes a copy into its address.
+- When they come back, the line that would count the changed lamps says how many, as *Put back* counts them. The address then holds them, so a reload opens it like any other. Like an address's, they take about 5 ms each to make.
+- A tab that's already open doesn't follow another, even if it's reloaded. The last change is the one remembered, whichever tab made it.
 - If the browser won't keep a change, the earlier commas are forgotten too, since they aren't where you left them. If any part of what it kept can't be read, none comes back. Neither shows an error.
 
 ### The sheet

@@ -23,8 +23,9 @@ pub fn follow() {
 
   count = estate.commas.size
   moves = link.read_moves(router.query("moved") else "", count)
-  if moves.is_empty() { estate.bring_back() } else { estate.open_with(moves) }
-  if link.read_id(router.query("copy") else "", count) is some(id) { estate.choose(id) }
+  named = link.read_id(router.query("copy") else "", count)
+  if named is none and moves.is_empty() { estate.bring_back() } else { estate.open_with(moves) }
+  if named is some(id) { estate.choose(id) }
   if router.query("view") == "film" { screening.watch(estate.chosen) }
   if router.query("sheet") == "open" { sheet.open() }
   @has_been_read = true

@@ -91,12 +91,12 @@ test "an open tab doesn't follow another, and the last change is remembered" {
   expect pear_count(come_back(first)) == "46,111"
 }
 
-test "my commas come back under whatever else an address names, unless it has a move" {
+test "my commas come back under whatever else an address names, unless it has a copy or a move" {
   set_time_limit(120s)
   tab = after_one_move()
-  tab.visit("/?copy=21&view=film&sheet=open")
-  expect tab.address() == "/?copy=21&view=film&sheet=open&moved=7.Ann"
-  expect desk(tab) == "Copy No. 21: Mary Ann, Lee and Rose"
+  tab.visit("/?view=film&sheet=open")
+  expect tab.address() == "/?copy=7&view=film&sheet=open&moved=7.Ann"
+  expect desk(tab) == "Copy No. 7: Mary Ann, Lee and Rose"
   tab.visit("/?moved=7.Rose")
   expect pear_count(tab) == "46,162"
 
