@@ -220,3 +220,10 @@ test "pressing on at the edge of + starts a film, and doesn't skip it" {
   for _ in 0..8 { press_at(tab, edge, pointer) }
   expect tab.value("The forty years") == "0" and tab.is_visible("Pause")
 }
+
+test "a double click plays the farm that it first picked, though the orchard shifts" {
+  set_time_limit(120s)
+  tab = open_window("/", 1024, 768, :mouse)
+  double_press_at(tab, Vector(480.0, 130.0), :mouse)
+  expect tab.address() == "/?copy=73510&view=film" and tab.is_visible("Pause")
+}
