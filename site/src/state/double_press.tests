@@ -1,6 +1,6 @@
 // The second half of a double press never acts on what has taken the first one's place.
 import test_tabs { BrowserTab, css, open_blank_tab, wait }
-import ../driving { come_back, open_still, pear_count }
+import ../driving { canvas, come_back, open_still, pear_count }
 import ../vector { Vector }
 
 with test_tabs
@@ -226,4 +226,44 @@ test "a double click plays the farm that it first picked, though the orchard shi
   tab = open_window("/", 1024, 768, :mouse)
   double_press_at(tab, Vector(480.0, 130.0), :mouse)
   expect tab.address() == "/?copy=73510&view=film" and tab.is_visible("Pause")
+}
+
+// Fills the frame with amber farms, and puts a silver copy on the desk, which makes that its
+// lowest.
+fn show_farms(tab: BrowserTab) {
+  tab.visit("/?copy=72818")
+  tab.set_frame_rate(2)
+  wait(pause)
+  for control in ["Zoom in", "Zoom in", "Copy No. 1"] { tab.press_in(control, "enter") }
+  wait(pause)
+}
+
+// The lower spots are where the desk, the zoom buttons or a film's controls may arrive.
+test "wherever its second half lands, a double press on a farm plays that farm from its start" {
+  set_time_limit(240s)
+  (width, height, pointer) =
+    each((1024, 768, Pointer.mouse), (1024, 768, :finger), (390, 664, :finger))
+  tab = open_window("/", width, height, pointer)
+  for (across, up, slip, is_picked_before) in [
+    (0.6, 150.0, 15.0, false),
+    (0.5, 5.0, 0.0, false),
+    (0.86, 58.0, 0.0, false),
+    (0.1, 28.0, 0.0, false),
+    (0.5, 28.0, 4.0, false),
+    (0.5, 28.0, 0.0, true),
+  ] {
+    show_farms(tab)
+    box = tab.bounding_box(canvas())
+    spot = Vector(box.x + across * box.width, box.y + box.height - up)
+    if is_picked_before {
+      press_at(tab, spot, pointer)
+      wait(pause)
+    }
+
+    press_at(tab, spot, pointer)
+    picked = tab.address()
+    press_at(tab, spot + Vector(slip, 0.0), pointer)
+    expect (spot, tab.address()) == (spot, picked.replace("orchard", "film"))
+    expect tab.value("The forty years") == "0" and tab.is_visible("Pause")
+  }
 }
