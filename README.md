@@ -17,7 +17,7 @@ It's written in Stet, whose pages are experimental, and has been tried only in C
 - ***Its three lives*** opens a sheet with all that the comma could make of this farm, and what moving it would cost (see *The sheet*).
 - **Filter** by what happened, or search for whom Rose took in, by name or description, whatever the articles and punctuation. Each number is how many farms would be lit with that choice on, and *Watch one* goes to the next of them.
 - **Leave the search field** with words typed and nobody picked, and it picks the first guest that they match. If they match nobody, or have no letter in them, it's emptied. If you had moved to a guest with the arrows, it picks that one instead, even from an empty field or in place of an earlier pick. Typing on, or closing the list with Escape, forgets the arrows. The press that left it still does its own job, with that guest counted. Zooming into a film leaves it too.
-- **A double press** on a card, a line of the program or *Watch its forty years* does what one press does (see *Double presses*).
+- **A double press** on a card, a line of the program or *Watch its forty years* does what one press does, and one on a farm plays the farm that it first picked (see *Double presses*).
 - On the canvas, the arrows, +, - and 0 move the view, and Enter picks the farm in the middle. Keys that come with Alt, Ctrl or Cmd are left to the browser.
 - Point at a name on the desk, or tab to it, to learn who that is.
 - The address holds the chosen farm, your moved commas and whether the sheet is open, so you can send it to someone. It doesn't hold the filters, the zoom or the place in a film, so a reload loses those. The page puts no limit on its moves, but a server may refuse a very long address. Opening one takes about 5 ms for each move.
@@ -39,7 +39,7 @@ The proofs cover how the answers are worked out, for every farm and every move. 
 | The sheet's forecast tells the truth. | It counts exactly the houses whose lamps would change, and the farms that would gain and lose each of the four things. With a filter on, it counts exactly the farms that would be lit and dimmed. | |
 | Looking at the sheet changes nothing. | Nothing. | That the address, the page's words and a strip of the picture are the same after it's closed, and that a film waits under it. No test listens for the piano stopping. |
 | An address that the page writes shows the same lives to whoever opens it. | The farm's number and the moves read back as they were written, and those moves rebuild every comma. What's remembered is never read at an address that names a copy. No address crashes the code that reads it, or gives a copy that doesn't exist. | That the page writes the copy and the moves into every address. That a new version of the page has the same copies and lives (see *Reshaping a tree*). |
-| The second half of a double press never acts on what has taken the first one's place. | Nothing. | Cards, lines and *Watch its forty years* at every height of a phone and a narrow window, and the other controls that go away. |
+| The second half of a double press never acts on what has taken the first one's place. | Nothing. | Cards, lines and *Watch its forty years* at every height of a phone and a narrow window, the other controls that go away, and farms that the desk or a button comes to cover. |
 | Your commas come back just where you left them. | However they lie, the text that's written for them rebuilds every comma, with the same number on *Put back*. If any part of a text can't be read, none of it is used. | That the browser is given that text at each change, and that it's used just when the address has no copy and no moves. Several tabs, a storage that's full or garbled, and a new version of the page. |
 | Only a change that you make and don't call off changes what's remembered. | Only the code for a move, for letting go of a drag and for *Put back* can change what's remembered. Reading the address, bringing your commas back, dragging and calling a drag off never do. | That nothing else sets off those three while the page opens or you look around. That a comma that's moved to where it already is, or let go where it began, doesn't count. |
 
@@ -54,6 +54,7 @@ The orchard's layout, the camera, which farm a press picks, the size and spacing
 **A press is the second half of a double press if it comes within half a second of the last one's release, and within 24 pixels of where that went down.** The half second starts when the page is next drawn, so a slow device doesn't use it up. A mouse and a finger are alike, and keys never count.
 
 - If the first half's control has gone, moved or become another, the second half does nothing, unless it still lands on that same control. Nor does a third or a fourth, until you pause or press elsewhere.
+- If the first half picked a farm, the second plays that farm, wherever it lands. If it turns into a drag, it plays nothing.
 - A button that stays where it is counts every press. That includes +, *Pause* and *Play*, *Its three lives*, and *Watch one* and *Watch another*, which are one button. *Watch its forty years* and *See the whole orchard* are two.
 - On a film's picture, a double press pauses or plays once.
 

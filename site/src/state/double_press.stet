@@ -2,6 +2,7 @@
 // every press before any control does.
 import browser
 import ../vector { Vector }
+import ./screening
 
 // A second half goes down this soon after the first one's release, and within this many pixels of
 // where that went down.
@@ -20,12 +21,15 @@ var latest = Vector {}
 // What the first half went down on, as it was then.
 var first: Control? = none
 
+// The farm that the first half was for. The orchard may have shifted since.
+var farm: Int? = none
+
 pub var is_second_half = false
 
 pub fn listen() {
   document.on_pointerdown(event => go_down(event), capture: true)
   document.on_mousedown(event => stop_if_stray(event), capture: true)
-  document.on_pointerup(_ => wait_for_second_half(), capture: true)
+  document.on_pointerup(event => come_up(event), capture: true)
   document.on_click(event => finish(event), capture: true)
 }
 
@@ -35,17 +39,29 @@ pub fn listen_to_slider(slider: HTMLElement) {
   slider.on_touchstart(event => stop_if_stray(event), passive: false)
 }
 
+pub fn note_farm(id: Int) { @farm = id }
+
 fn go_down(event: MouseEvent) {
-  at = Vector(event.client_x, event.client_y)
-  @is_second_half =
-    wait_for_second_half.running and event.button == 0 and at.distance_to(@latest) <= reach
-  @latest = at
+  @is_second_half = wait_for_second_half.running and event.button == 0 and is_near(event)
+  @latest = Vector(event.client_x, event.client_y)
+  if not @is_second_half { @farm = none }
   wait_for_second_half.stop()
 
   // While the first control is where it was, nothing has taken its place, and a neighbor counts.
-  is_displaced = @first is some(control) and not control.is_in_place()
+  is_displaced = @farm is not none or (@first is some(control) and not control.is_in_place())
   if not (@is_second_half and is_displaced) { @first = control_of(event) }
   stop_if_stray(event)
+}
+
+fn come_up(event: MouseEvent) {
+  // A press that has gone elsewhere was a drag.
+  if not is_near(event) { @farm = none }
+  if @farm is some(id) and not screening.is_watching { screening.watch(id) }
+  wait_for_second_half()
+}
+
+fn is_near(event: MouseEvent) -> Bool {
+  Vector(event.client_x, event.client_y).distance_to(@latest) <= reach
 }
 
 // The time begins once the page is drawn again, so that a slow one doesn't use it up.
@@ -67,7 +83,9 @@ fn finish(click: MouseEvent) {
 }
 
 fn stop_if_stray(event: Event) {
-  if not @is_second_half { return }
+  // A finger's click goes to whatever is there once its tap has picked the farm or begun the film.
+  is_from_farm = @farm is not none and wait_for_second_half.running
+  if not (@is_second_half or is_from_farm) { return }
   if @first is some(control) and control_of(event) is some(hit) and not hit.is_same_as(control) {
     event.prevent_default()
     event.stop_propagation()

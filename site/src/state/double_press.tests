@@ -267,3 +267,17 @@ test "wherever its second half lands, a double press on a farm plays that farm f
     expect tab.value("The forty years") == "0" and tab.is_visible("Pause")
   }
 }
+
+test "a drag that begins just after a farm is picked moves the orchard, and plays nothing" {
+  set_time_limit(120s)
+  tab = open_window("/", 1280, 800, :mouse)
+  show_farms(tab)
+  before = tab.color_at(canvas(), 300.0, 300.0)
+  press_at(tab, Vector(900.0, 400.0), :mouse)
+  picked = tab.address()
+  tab.pointer_down()
+  tab.point_at(canvas(), 900.0, 600.0)
+  tab.pointer_up()
+  expect tab.address() == picked and picked != "/?copy=1&view=orchard"
+  expect tab.color_at(canvas(), 300.0, 300.0) != before
+}

@@ -29,6 +29,7 @@ fn tap(event: PointerEvent) {
   search.settle_guest()
   pixel = Vector(event.x, event.y)
   id = pressing.farm_at(estate.orchard, viewpoint.camera, pixel, search.passing) else return
+  double_press.note_farm(id)
   if id == estate.chosen { screening.watch(id) } else { estate.choose(id) }
 }
 
