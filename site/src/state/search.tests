@@ -22,6 +22,24 @@ test "Tab picks the guest whose name is typed, or empties the field if it's nobo
   }
 }
 
+test "the search offers a guest with the apostrophe left out, or the article last" {
+  set_time_limit(120s)
+  tab = open_still("/")
+  for (words, guest, count) in [
+    ("Roses uncle", "Lee", "9,437"),
+    ("Roses cousin", "Ann Lee", "8,694"),
+    ("soldier, the", "a soldier", "14,153"),
+    ("foundling, the", "a foundling", "14,325"),
+    ("great aunt", "Mary", "8,621"),
+  ] {
+    tab.type(field, words)
+    expect tab.texts(css(".guest > span, [role=option] .count")) == [guest, count]
+  }
+
+  tab.type(field, "Mary An")
+  expect tab.texts(css(".guest > span")) == ["Mary Ann", "Mary Ann Lee"]
+}
+
 test "one press of Watch one heeds the name that's typed" {
   tab = open_still("/")
   tab.type(field, "clerk")
