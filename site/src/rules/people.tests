@@ -28,3 +28,52 @@ test "someone whom Rose never takes in isn't found" {
 
 // On the way to "Ann", "An" isn't an article.
 expect guests_matching("An") == [:mary_ann, :ann_lee, :mary_ann_lee]
+
+// Each run of words from a guest's name and description.
+fn phrases(guest: Person) -> List<Text> {
+  words = "{guest.called} {guest.about}".words().list().map(word => "{word}")
+  var runs = List<Text>()
+  for start in 0..words.size {
+    for end in start + 1..=words.size { runs.push(words[start..end].join(" ")) }
+  }
+
+  runs
+}
+
+test "leaving out punctuation never changes who is found" {
+  mark = each("’", "-", ",")
+  for phrase in guests.flat_map(phrases) {
+    expect guests_matching(phrase.replace(mark, "")) == guests_matching(phrase)
+  }
+}
+
+test "a last “the” finds the same guests as a first one" {
+  gap = each(", ", " ")
+  for phrase in guests.flat_map(phrases) {
+    // A phrase that ends with an article has a last one of its own.
+    if phrase.words().list().last() is some("a" | "the") { continue }
+    expect guests_matching("{phrase}{gap}the") == guests_matching("the {phrase}")
+  }
+}
+
+// This may be half of "Ann", so it can narrow the list.
+test "a last “a” or “an” still finds someone, and only those whom the rest finds" {
+  article = each("a", "an")
+  for phrase in guests.flat_map(phrases) {
+    if phrase.words().list().last() is some("a" | "the") { continue }
+    found = guests_matching("{phrase}, {article}")
+    expect not found.is_empty() and found.all(guest => guests_matching(phrase).has(guest))
+  }
+}
+
+test "a half-typed name finds its guest, and only those who have each piece of it" {
+  for guest in guests {
+    for size in 1..=guest.called.size {
+      typed = guest.called.first_bytes(size).lower_ascii()
+      last = typed.words().list().last() else panic("a name begins with a letter")
+      found = guests_matching(typed)
+      expect found.has(guest)
+      expect found.all(other => "{other.called} {other.about}".lower_ascii().contains(last))
+    }
+  }
+}
