@@ -15,7 +15,7 @@ It's written in Stet, whose pages are experimental, and has been tried only in C
 - **Zoom in** by wheel, pinch or buttons. A speck becomes a farmhouse as it stands in 1928, and then its film begins. *Watch its forty years* flies straight there, and Escape leaves. The speaker button wakes the pianist.
 - **Move the comma during a film,** or press *Put back*, to see the same moment of another life (see *A film's place*).
 - ***Its three lives*** opens a sheet with all that the comma could make of this farm, and what moving it would cost (see *The sheet*).
-- **Filter** by what happened, or search for whom Rose took in, by name or description, whatever the articles and punctuation. Each number is how many farms would be lit with that choice on, and *Watch one* goes to the next of them.
+- **Filter** by what happened, or search for whom Rose took in, by name or description, whatever the articles and punctuation. An apostrophe may be left out, and an article may come last. A last “a” or “an” is taken for half a name, as in `Mary An`, if that finds anyone. Each number is how many farms would be lit with that choice on, and *Watch one* goes to the next of them.
 - **Leave the search field** with words typed and nobody picked, and it picks the first guest that they match. If they match nobody, or have no letter in them, it's emptied. If you had moved to a guest with the arrows, it picks that one instead, even from an empty field or in place of an earlier pick. Typing on, or closing the list with Escape, forgets the arrows. The press that left it still does its own job, with that guest counted. Zooming into a film leaves it too.
 - **A double press** on a card, a line of the program or *Watch its forty years* does what one press does, and one on a farm plays the farm that it first picked (see *Double presses*).
 - On the canvas, the arrows, +, - and 0 move the view, and Enter picks the farm in the middle. Keys that come with Alt, Ctrl or Cmd are left to the browser.

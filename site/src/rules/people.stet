@@ -35,32 +35,35 @@ pub const guests: List<Person> = [
 // Those whom Rose might take in, found by name or by description. A name comes before any longer
 // one that contains it, so that typing "Lee" and pressing Enter means Lee.
 pub fn guests_matching(typed: Str) -> List<Person> {
-  wanted = keywords(typed)
-  guests.filter(guest => {
-    description = "{guest.called} {guest.about}".lower_ascii()
-    wanted.all(word => description.contains(word))
-  })
+  words = words_in(typed)
+  found =
+    guests.filter(guest => words.all(word => word is "a" | "an" | "the" or guest.answers_to(word)))
+
+  // A last article may be a name that's half typed, as in "Mary An", or "the" for the old clerk.
+  last = words.last() else return found
+  if last == "the" and words.size > 1 { return found }
+  narrowed = found.filter(guest => guest.answers_to(last))
+  if narrowed.is_empty() { found } else { narrowed }
 }
 
 // The first guest whom the words match. Punctuation alone lists everyone, but means nobody.
 pub fn guest_meant(typed: Str) -> Person? {
-  if keywords(typed).is_empty() { none } else { guests_matching(typed).first() }
+  if words_in(typed).is_empty() { none } else { guests_matching(typed).first() }
 }
 
-// Leaves out punctuation and articles. The last word always stays, since "An" may be half of "Ann".
-fn keywords(typed: Str) -> List<Text> {
+// With its punctuation closed up, "Rose’s" has "rose", "s" and "roses" in it.
+fn Person.answers_to(self, word: Str) -> Bool {
+  "{@called} {@about}".words().list().any(own => words_in(own).join("").contains(word))
+}
+
+// Punctuation parts words as a space does.
+fn words_in(text: Str) -> List<Text> {
   var plain = ""
-  for char in typed.lower_ascii().chars {
+  for char in text.lower_ascii().chars {
     plain.push_char(if unicode.is_word_char(char) { char } else { ' ' })
   }
 
-  words = plain.words().list()
-  var kept = List<Text>()
-  for index, word in words {
-    if index == words.size - 1 or word is not "a" | "an" | "the" { kept.push(word) }
-  }
-
-  kept
+  plain.words().list().map(word => "{word}")
 }
 
 expect guests.all(guest => guests_matching(guest.called).first() == guest)
