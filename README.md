@@ -39,11 +39,11 @@ The proofs cover how the answers are worked out, for every farm and every move. 
 | The sheet's forecast tells the truth. | It counts exactly the houses whose lamps would change, and the farms that would gain and lose each of the four things. With a filter on, it counts exactly the farms that would be lit and dimmed. | |
 | Looking at the sheet changes nothing. | Nothing. | That the address, the page's words and a strip of the picture are the same after it's closed, and that a film waits under it. No test listens for the piano stopping. |
 | An address that the page writes shows the same lives to whoever opens it. | The farm's number and the moves read back as they were written, and those moves rebuild every comma. What's remembered is never read at an address that names a copy. No address crashes the code that reads it, or gives a copy that doesn't exist. | That the page writes the copy and the moves into every address. That a new version of the page has the same copies and lives (see *Reshaping a tree*). |
-| The second half of a double press never acts on what has taken the first one's place. | Nothing. | Cards, lines and *Watch its forty years* at every height of a phone and a narrow window, the other controls that go away, and farms that the desk or a button comes to cover. |
+| The second half of a double press never acts on what has taken the first one's place. | Nothing. | Cards, lines and *Watch its forty years* all the way down a phone's screen and a narrow window, the other controls that go away, and farms that the desk or a button comes to cover. |
 | Your commas come back just where you left them. | However they lie, the text that's written for them rebuilds every comma, with the same number on *Put back*. If any part of a text can't be read, none of it is used. | That the browser is given that text at each change, and that it's used just when the address has no copy and no moves. Several tabs, a storage that's full or garbled, and a new version of the page. |
 | Only a change that you make and don't call off changes what's remembered. | Only the code for a move, for letting go of a drag and for *Put back* can change what's remembered. Reading the address, bringing your commas back, dragging and calling a drag off never do. | That nothing else sets off those three while the page opens or you look around. That a comma that's moved to where it already is, or let go where it began, doesn't count. |
 
-The proofs about when the memory is read and written rest on Stet's experimental model of a page. The others are about the plain functions in site/src/rules, film/cards.stet, film/lives.stet, film/reel.stet and orchard/ripple.stet. They say what an answer is, but only the address's reader is proved never to crash instead. That the page passes a real copy's number, and a comma for every copy, is checked as it runs wherever the compiler can't show it.
+The proofs about reading and changing what's remembered rest on Stet's experimental model of a page. The others are about the plain functions in site/src/rules, film/cards.stet, film/lives.stet, film/reel.stet and orchard/ripple.stet. They say what an answer is, but only the address's reader is proved never to crash instead. That the page passes a real copy's number, and a comma for every copy, is checked as it runs wherever the compiler can't show it.
 
 The orchard's layout, the camera, which farm a press picks, the size and spacing of the puppets' names and the timing within a scene are only tested. Each scene's weather is tested against its card, and each puppet has its own hat, but no test looks at how they're drawn. The piano's notes are tested, but nobody has listened to it.
 
@@ -56,6 +56,7 @@ The orchard's layout, the camera, which farm a press picks, the size and spacing
 - If the first half's control has gone, moved or become another, the second half does nothing, unless it still lands on that same control. Nor does a third or a fourth, until you pause or press elsewhere.
 - If the first half picked a farm, the second plays that farm, wherever it lands. If it turns into a drag, it plays nothing.
 - A button that stays where it is counts every press. That includes +, *Pause* and *Play*, *Its three lives*, and *Watch one* and *Watch another*, which are one button. *Watch its forty years* and *See the whole orchard* are two.
+- If the first half's control hasn't moved, a quick press on its neighbor, such as the next bead or line, counts too.
 - On a film's picture, a double press pauses or plays once.
 
 ### What's remembered

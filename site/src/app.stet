@@ -15,7 +15,7 @@ import ./views/stage { Stage }
 claim never uses Storage.set except [memory.keep]
 claim never uses memory.keep except [estate.move_comma, estate.let_go, estate.put_all_back]
 
-// Only opening an address reads it.
+// Only opening the page reads what's remembered.
 claim never uses Storage.get except [address.follow]
 
 task open_address { address.follow() }
