@@ -54,6 +54,39 @@ test "a drag that's called off keeps an earlier move, and the arrows stop at eac
   expect sentence(tab) == "Mary, Ann Lee and Rose"
 }
 
+test "Down and Up move the comma as Left and Right do" {
+  set_time_limit(120s)
+  tab = open_still("/")
+  tab.focus("The comma")
+  for (key, shown) in [
+    ("down", "Mary Ann, Lee and Rose"),
+    ("down", "Mary, Ann Lee and Rose"),
+    ("up", "Mary Ann, Lee and Rose"),
+  ] {
+    tab.press(key)
+    expect sentence(tab) == shown
+  }
+
+  expect driving.pear_count(driving.come_back(tab)) == "46,162"
+}
+
+test "the desk counts no descendants, or one, in words" {
+  tab = open_still("/?copy=100000")
+  expect tab.is_visible("Drag the comma. No copy descends from this one.")
+  tab.visit("/?copy=62")
+  expect tab.is_visible("Drag the comma. One copy descends from this one.")
+}
+
+test "the line about the lamps is still there after three seconds, and gone after five" {
+  tab = open_still("/?copy=62")
+  tab.press_in("The comma", "home")
+  expect tab.is_visible("The lamps changed in 2 houses.")
+  wait(3s)
+  expect tab.is_visible("The lamps changed in 2 houses.")
+  wait(2s)
+  expect tab.texts(css(".news")).join("") == ""
+}
+
 test "the browser's shortcut for Back doesn't move the comma" {
   tab = open_still("/")
   tab.press_in("The comma", "meta+left")
