@@ -5,7 +5,7 @@ import ../rules/census
 import ../rules/commas as punctuation { Move }
 import ../rules/will { Comma }
 import ./memory
-import ./motion
+import ./news
 
 // These were picked by eye. The orchard is mostly silver, and nine trees descend from that copy.
 pub const clerks_seed = 3
@@ -18,14 +18,6 @@ pub var chosen = first_choice
 
 // While a comma is being dragged, this is the move that would take it back to where it began.
 var way_back: Move? = none
-
-// The bare trees come into leaf when the page opens. A copy has appeared if its reach is within
-// this.
-pub var grown = 0.0
-
-pub var last_change: Ripple? = none
-pub var ripple_progress = 0.0
-pub var news = ""
 
 // The films and the filters both read this list.
 pub live fates = census.fates_of(@commas)
@@ -92,12 +84,7 @@ pub fn open_with(made: [Move]) {
 
 pub fn bring_back() {
   open_with(memory.recall(@commas.size))
-  if not @moves.is_empty() { @news = welcome(@moves.size) }
-}
-
-table welcome(move_count: Int) -> Text {
-  1    => "Your moved comma is where you left it."
-  else => "Your {move_count.with_commas()} moved commas are where you left them."
+  if not @moves.is_empty() { news.welcome_back(@moves.size) }
 }
 
 pub fn put_all_back() {
@@ -107,23 +94,5 @@ pub fn put_all_back() {
 
 fn change_to(take after: List<Comma>) {
   before = replace(edit @commas, after)
-  change = Ripple(@orchard.plots, before, @commas)
-  @news = "The lamps changed in {change.lamp_count.with_noun("house", "houses")}."
-  @last_change = change
-  spread_news()
-}
-
-action spread_news() {
-  restart if running
-
-  @ripple_progress = 0.0
-  await motion.over(1.6, share => @ripple_progress = share)
-  @last_change = none
-  await sleep(4s)
-  @news = ""
-}
-
-task grow {
-  furthest = @orchard.plots.map(plot => plot.reach).max() else panic("an orchard has a first copy")
-  await motion.over(3.5, share => @grown = share * furthest)
+  news.announce(Ripple(@orchard.plots, before, @commas))
 }

@@ -6,7 +6,9 @@ import ../orchard/cameos
 import ../orchard/lighting { Lighting }
 import ../orchard/painter { Painter }
 import ../state/estate
+import ../state/growth
 import ../state/motion
+import ../state/news
 import ../state/screening
 import ../state/search
 import ../state/sheet
@@ -32,8 +34,8 @@ task repaint {
     viewpoint.camera,
     estate.commas,
     estate.chosen,
-    estate.grown,
-    estate.ripple_progress,
+    growth.grown,
+    news.progress,
     search.filter,
     screening.frame
 
@@ -61,9 +63,9 @@ fn paint_orchard(pen: Pen) {
     commas: estate.commas,
     passing: search.passing,
     rarity: 1.0 - F64(search.found) / F64(search.passing.size),
-    grown: estate.grown,
-    change: estate.last_change,
-    progress: estate.ripple_progress,
+    grown: growth.grown,
+    change: news.change,
+    progress: news.progress,
   }
 
   @orchard_painter.paint(pen, estate.orchard, viewpoint.camera, now, estate.chosen)

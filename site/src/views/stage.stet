@@ -7,6 +7,7 @@ import ../orchard/painter
 import ../orchard/pressing
 import ../state/double_press
 import ../state/estate
+import ../state/news
 import ../state/screening
 import ../state/search
 import ../state/sheet
@@ -89,7 +90,7 @@ pub view Stage() {
         on.zoom={screening.zoom_by(doubled(value))}
       />
     }
-    <p class="news" role="status">{estate.news}</p>
+    <p class="news" role="status">{news.line}</p>
     if not estate.moves.is_empty() {
       <button class="small put-back" on.click={estate.put_all_back()}>
         <Icon name={icons.undo_2}/>"Put back {estate.moves.size.with_noun("comma", "commas")}"
