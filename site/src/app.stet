@@ -2,6 +2,7 @@
 import widgets/tooltips
 import ./state/address
 import ./state/double_press
+import ./state/drag
 import ./state/estate
 import ./state/memory
 import ./state/screening
@@ -13,7 +14,7 @@ import ./views/stage { Stage }
 
 // Only moving a comma, letting a dragged one go or putting them all back changes what's remembered.
 claim never uses Storage.set except [memory.keep]
-claim never uses memory.keep except [estate.move_comma, estate.let_go, estate.put_all_back]
+claim never uses memory.keep except [estate.move_comma, drag.let_go, estate.put_all_back]
 
 // Only opening the page reads what's remembered.
 claim never uses Storage.get except [address.follow]

@@ -1,6 +1,5 @@
 // The copy that's been chosen: its words, its heirs and its line of descent.
 import icons { Icon }
-import ../rules/commas { Move }
 import ../rules/will
 import ../state/estate
 import ../state/screening
@@ -12,14 +11,8 @@ pub view Desk() {
     <div class="paper">
       <h2>"Copy {estate.number(estate.chosen)}"</h2>
       <p>"I leave Pear Tree Farm to"</p>
-      <Sentence
-        key={estate.chosen}
-        comma={estate.comma}
-        on.move={estate.move_comma(Move { id: estate.chosen, to: value })}
-        on.pull={estate.drag_comma(value)}
-        on.let_go={estate.let_go()}
-        on.call_off={estate.call_off_drag()}
-      />
+      // Each copy gets a new sentence, so that its comma beckons afresh.
+      <Sentence key={estate.chosen}/>
       <small>"Drag the comma. {reach_of(estate.orchard.descendants[estate.chosen])}"</small>
     </div>
     <div class="reading">
