@@ -281,3 +281,14 @@ test "a drag that begins just after a farm is picked moves the orchard, and play
   expect tab.address() == picked and picked != "/?copy=1&view=orchard"
   expect tab.color_at(canvas(), 300.0, 300.0) != before
 }
+
+test "a double click on a film's picture pauses it once, and a later one plays it" {
+  set_time_limit(120s)
+  tab = open_still("/?copy=7&view=film")
+  tab.set_frame_rate(4)
+  tab.double_click(canvas())
+  expect tab.is_visible("Play")
+  wait(2s)
+  tab.double_click(canvas())
+  expect tab.is_visible("Pause")
+}

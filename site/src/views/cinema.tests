@@ -208,3 +208,20 @@ test "the piano is silent until it's asked for, and the film goes on with it" {
   wait(4s)
   expect tab.attribute("Piano", "aria-pressed") == "true" and tab.is_visible(css(".title-card"))
 }
+
+test "the watched farm's own bead leaves its film as it is, and another's plays from the start" {
+  set_time_limit(120s)
+  tab = open_still("/?copy=21&view=film")
+  tab.set_frame_rate(4)
+  tab.click("Pause")
+  tab.click(css(".program button", showing: "1894"))
+  wait(1s)
+  tab.click("Copy No. 21")
+  expect tab.is_visible("Play")
+    and tab.texts(css(".title-card p"))
+      == ["A letter from Lee, who plays waltzes on a steamer, and is sick in three-four time."]
+  wait(1s)
+  tab.click("Copy No. 13")
+  expect tab.address() == "/?copy=13&view=film" and tab.is_visible("Pause")
+  expect tab.value("The forty years") == "0"
+}
