@@ -19,6 +19,7 @@ import ./three_lives
 
 var pointers = gestures.Pointers()
 
+// A press on a farm puts its copy on the desk, or plays its film if it's there already.
 fn tap(event: PointerEvent) {
   if screening.is_watching {
     // The second half of a double click mustn't pause the film that the first half began.
@@ -32,6 +33,17 @@ fn tap(event: PointerEvent) {
   id = pressing.farm_at(estate.orchard, viewpoint.camera, pixel, search.passing) else return
   double_press.note_farm(id)
   if id == estate.chosen { screening.watch(id) } else { estate.choose(id) }
+}
+
+// A double press plays the farm that its first half picked. The second half may land off the canvas
+// or on another farm, so it's heard on the whole page, and before `tap`.
+task hear_second_halves {
+  document.on_pointerup(event => play_if_pressed_again(event), capture: true)
+}
+
+fn play_if_pressed_again(release: MouseEvent) {
+  id = double_press.farm_pressed_again(release) else return
+  if not screening.is_watching { screening.watch(id) }
 }
 
 // The keyboard has no pointer, so Enter chooses the farm that's nearest to the middle of the frame.
