@@ -1,26 +1,27 @@
 import test_tabs { BrowserTab, css, open_tab, role, wait }
-import ./driving { canvas, click_farm, color_shown, farm_pixel, open_still, reading_shown }
+import ./driving {
+  canvas, click_farm, color_shown, come_back, copy_title, farm_pixel, heirs, news_line, open_still,
+  pear_count, reading_shown, sentence,
+}
 import ./vector { Vector }
 
 with test_tabs
-
-fn sentence(tab: BrowserTab) -> Text { tab.texts(css(".sentence"))[0].replace(" ,", ",") }
 
 test "the heirs follow the comma as it's dragged, before it's let go" {
   set_time_limit(120s)
   tab = open_still("/")
   expect sentence(tab) == "Mary Ann Lee, and Rose"
-  expect tab.texts(css(".heirs span")) == ["Mary Ann Lee", "Rose"]
+  expect heirs(tab) == ["Mary Ann Lee", "Rose"]
   tab.hover(css(".comma"))
   tab.pointer_down()
   tab.point_at("The comma", 185.0, 30.0)
   expect sentence(tab) == "Mary Ann, Lee and Rose"
-  expect tab.texts(css(".heirs span")) == ["Mary Ann", "Lee", "Rose"]
+  expect heirs(tab) == ["Mary Ann", "Lee", "Rose"]
   tab.point_at("The comma", -60.0, -90.0)
   tab.pointer_up()
   tab.point_at("The comma", 300.0, 30.0)
   expect sentence(tab) == "Mary, Ann Lee and Rose"
-  expect tab.texts(css(".heirs span")) == ["Mary", "Ann Lee", "Rose"]
+  expect heirs(tab) == ["Mary", "Ann Lee", "Rose"]
   expect tab.texts(css(".left-out span")) == ["Mary Ann", "Lee", "Mary Ann Lee"]
 }
 
@@ -67,7 +68,7 @@ test "Down and Up move the comma as Left and Right do" {
     expect sentence(tab) == shown
   }
 
-  expect driving.pear_count(driving.come_back(tab)) == "46,162"
+  expect pear_count(come_back(tab)) == "46,162"
 }
 
 test "the desk counts no descendants, or one, in words" {
@@ -84,7 +85,7 @@ test "the line about the lamps is still there after three seconds, and gone afte
   wait(3s)
   expect tab.is_visible("The lamps changed in 2 houses.")
   wait(2s)
-  expect tab.texts(css(".news")).join("") == ""
+  expect news_line(tab) == ""
 }
 
 test "the browser's shortcut for Back doesn't move the comma" {
@@ -183,7 +184,7 @@ test "the keyboard reaches every tooltip, in the orchard and in a film" {
 test "a click puts a copy on the desk, and a bead leads back to its source" {
   tab = open_still("/")
   click_farm(tab, 20)
-  expect tab.texts(css(".paper h2")) == ["Copy No. 21"]
+  expect copy_title(tab) == "Copy No. 21"
   expect tab.is_visible("Drag the comma. 3,999 copies descend from this one.")
   expect tab.count(css(".bead")) == 5
   tab.press_in("The comma", "left")
@@ -205,7 +206,7 @@ test "the buttons and the keys zoom, and Enter chooses the farm in the middle" {
   tab.press_in(canvas(), "0")
   expect tab.is_disabled("Zoom out")
   tab.press_in(canvas(), "enter")
-  expect tab.texts(css(".paper h2")) != ["Copy No. 7"]
+  expect copy_title(tab) != "Copy No. 7"
 }
 
 test "the orchard comes into leaf as the page opens" {
@@ -227,7 +228,7 @@ test "on a phone the page fits, a pinch zooms, and a film comes into view" {
   tab.finger_down(canvas(), 200.0, 150.0, finger: 2)
   tab.finger_move(canvas(), 320.0, 150.0, finger: 2)
   tab.cancel_touch()
-  expect tab.is_enabled("Zoom out") and tab.texts(css(".paper h2")) == ["Copy No. 7"]
+  expect tab.is_enabled("Zoom out") and copy_title(tab) == "Copy No. 7"
   tab.click("Watch one")
   expect tab.bounding_box(canvas()).y > -1.0 and not tab.overflows_horizontally(css("html"))
 }

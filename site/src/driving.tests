@@ -4,6 +4,9 @@ import ./orchard/camera { Camera }
 import ./orchard/planting
 import ./vector { Vector }
 
+pub const guest_field = "Whom Rose took in"
+pub const film_slider = "The forty years"
+
 pub fn canvas() -> Text { css(".stage > canvas") }
 
 // Opens the page with its animations turned off, so that each step's result shows at once.
@@ -20,12 +23,32 @@ pub fn come_back(tab: BrowserTab) -> BrowserTab {
   open_still("/")
 }
 
-pub fn pear_count(tab: BrowserTab) -> Text { tab.texts(css(".choice .count"))[3] }
-
 pub fn open_sheet(address: Str) -> BrowserTab {
   tab = open_still(address)
   tab.click("Its three lives")
   tab
+}
+
+pub fn copy_title(tab: BrowserTab) -> Text { only_text(tab, ".paper h2") }
+pub fn sentence(tab: BrowserTab) -> Text { only_text(tab, ".sentence").replace(" ,", ",") }
+pub fn heirs(tab: BrowserTab) -> List<Text> { tab.texts(css(".heirs span")) }
+pub fn news_line(tab: BrowserTab) -> Text { tab.texts(css(".news")).join("") }
+pub fn program(tab: BrowserTab) -> List<Text> { tab.texts(css(".program li span")) }
+pub fn farms_found(tab: BrowserTab) -> Text { only_text(tab, ".found b") }
+
+// The numbers beside the three readings, and then beside the four choices about what happened.
+pub fn choice_counts(tab: BrowserTab) -> List<Text> { tab.texts(css(".choice .count")) }
+pub fn reading_counts(tab: BrowserTab) -> List<Text> { choice_counts(tab)[..3] }
+pub fn story_counts(tab: BrowserTab) -> List<Text> { choice_counts(tab)[3..] }
+pub fn pear_count(tab: BrowserTab) -> Text { story_counts(tab)[0] }
+
+// The guests in the search's list, and the numbers beside them.
+pub fn guests_offered(tab: BrowserTab) -> List<Text> { tab.texts(css(".guest > span")) }
+pub fn guest_counts(tab: BrowserTab) -> List<Text> { tab.texts(css("[role=option] .count")) }
+
+fn only_text(tab: BrowserTab, selector: Str) -> Text {
+  [text] = tab.texts(css(selector)) else panic("the page shows just one {selector}")
+  text
 }
 
 pub fn frame(tab: BrowserTab) -> Vector {

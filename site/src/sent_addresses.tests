@@ -3,14 +3,13 @@
 // sent would show other lives. Undo the change, unless that's what you mean to do.
 import fnv
 import test_tabs { css }
-import ./driving { open_still }
+import ./clerks
+import ./driving { choice_counts, heirs, open_still }
 import ./orchard/planting
-import ./rules/commas
 import ./rules/fate { Fate, fate_of }
 import ./rules/people { Person }
 import ./rules/story
 import ./rules/will { Comma }
-import ./state/estate
 
 // FNV's results are the same in every release of Stet.
 fn fingerprint(describe: fn(Int) -> Text) -> Text {
@@ -37,7 +36,7 @@ test "every copy has the source that it was published with" {
 }
 
 test "every clerk leaves the comma where it was published" {
-  as_copied = commas.as_copied(planting.plant().lineage, estate.clerks_seed)
+  as_copied = clerks.as_copied().commas
   expect fingerprint(id => as_copied[id].follows) == "8403418df5a7e019"
 }
 
@@ -52,7 +51,7 @@ test "an address that was sent opens the same farm, in the same orchard" with te
   tab = open_still("/?copy=77777&view=orchard&moved=7.Ann_77454.Mary")
   expect tab.is_visible("Drag the comma. 31 copies descend from this one.")
   expect tab.count(css(".bead")) == 13 and tab.is_visible("Copy No. 77,741")
-  expect tab.texts(css(".heirs span")) == ["Mary", "Ann Lee", "Rose"]
-  expect tab.texts(css(".choice .count"))
+  expect heirs(tab) == ["Mary", "Ann Lee", "Rose"]
+  expect choice_counts(tab)
     == ["17,296", "29,682", "53,022", "46,139", "57,134", "20,035", "48,200"]
 }

@@ -1,5 +1,5 @@
 import test_tabs { BrowserTab, TestColor, css, wait }
-import ../driving { canvas, frame, open_still }
+import ../driving { canvas, film_slider, frame, open_still }
 import ../rules/fate { fate_of }
 import ../rules/story
 import ../rules/will { Comma }
@@ -63,7 +63,7 @@ test "on a phone, either way up, a name is 10 pixels high and clear of the contr
   set_time_limit(240s)
   tab = open_still("/?view=film")
   tab.click("Pause")
-  tab.type("The forty years", "{reel.card_frame(1) - 10}")
+  tab.type(film_slider, "{reel.card_frame(1) - 10}")
   for (width, height) in [(280, 650), (390, 800), (800, 360)] {
     tab.resize(width, height)
     wait(50ms)

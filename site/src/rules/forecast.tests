@@ -1,5 +1,4 @@
-import ../orchard/planting
-import ../state/estate
+import ../clerks
 
 fn of_move(lineage: Lineage, commas: [Comma], move: Move, filter: Filter) -> Forecast {
   fates = fates_of(commas)
@@ -7,8 +6,8 @@ fn of_move(lineage: Lineage, commas: [Comma], move: Move, filter: Filter) -> For
 }
 
 fn as_clerks_left(move: Move, wishes: List<Wish> = []) -> Forecast {
-  lineage = planting.plant().lineage
-  of_move(lineage, punctuation.as_copied(lineage, estate.clerks_seed), move, Filter { wishes })
+  copies = clerks.as_copied()
+  of_move(copies.lineage, copies.commas, move, Filter { wishes })
 }
 
 test "the move at No. 7 that seems to save 1,678 pear trees saves 10,151, and fells 8,473" {

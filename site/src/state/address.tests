@@ -1,6 +1,6 @@
 import test_tabs { BrowserTab, css, open_blank_tab, wait }
-import ../driving { click_farm, open_still, reading_shown }
-import ../orchard/planting
+import ../clerks
+import ../driving { choice_counts, click_farm, film_slider, news_line, open_still, reading_shown }
 import ../rules/commas { Move }
 import ../rules/will { Comma }
 
@@ -42,7 +42,7 @@ test "a film that an address has under the sheet waits at its start" {
   wait(5s)
   expect tab.address() == "/?copy=21&view=film&sheet=open"
   tab.click("Close")
-  expect tab.address() == "/?copy=21&view=film" and tab.value("The forty years") == "0"
+  expect tab.address() == "/?copy=21&view=film" and tab.value(film_slider) == "0"
   wait(4s)
   expect tab.has_text(css(".title-card"), "The will is read")
 }
@@ -91,27 +91,27 @@ test "the same lives come back with the ancestor put back first, or with all put
 
 test "an address with two moves tells of the lamps that both changed" {
   tab = open_still("/?moved=7.Ann_21.Mary")
-  expect tab.texts(css(".news")) == ["The lamps changed in 36,000 houses."]
+  expect news_line(tab) == "The lamps changed in 36,000 houses."
 }
 
 // The second move is in the first's own copy, its ancestor, its descendant or its cousin.
 test "an address tells of just the houses that aren't as the clerks left them" {
   set_time_limit(240s)
-  lineage = planting.plant().lineage
-  before = commas.as_copied(lineage, estate.clerks_seed)
+  copies = clerks.as_copied()
+  before = copies.commas
   first = Move { id: 6, to: :after_ann }
   tab = open_still("/")
   for second in [6, 2, 20, 7].flat_map(id => Comma.all.map(to => Move { id, to })) {
-    after = commas.moved(lineage, commas.moved(lineage, before, first), second)
+    after = copies.commas_after([first, second])
     changed = List.filled_by(before.size, id => id).count(id => before[id] != after[id])
     news = if changed == 0 { "" } else { "The lamps changed in {changed.with_commas()} houses." }
     tab.visit("/?moved={link.write_moves([first, second])}")
-    expect tab.texts(css(".news")).join("") == news
+    expect news_line(tab) == news
   }
 }
 
 fn lives_shown(tab: BrowserTab) -> List<Text> {
-  tab.texts(css(".desk, .choice .count, .program, .lives, .put-back"))
+  tab.texts(css(".desk, .program, .lives, .put-back")) + choice_counts(tab)
 }
 
 // This goes through each form of address, with moves and without.

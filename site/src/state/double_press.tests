@@ -1,6 +1,6 @@
 // The second half of a double press never acts on what has taken the first one's place.
 import test_tabs { BrowserTab, css, open_blank_tab, wait }
-import ../driving { canvas, come_back, open_still, pear_count }
+import ../driving { canvas, come_back, film_slider, guest_field, open_still, pear_count }
 import ../vector { Vector }
 
 with test_tabs
@@ -150,7 +150,7 @@ test "a double press on any other control that goes away does what one press doe
     expect_one_press(tab, target, pointer)
   }
 
-  tab.type("Whom Rose took in", "a")
+  tab.type(guest_field, "a")
   for target in [css("[role=option]", showing: "a soldier"), "Clear filters"] {
     tab.hover(target)
     expect_one_press(tab, target, pointer)
@@ -218,7 +218,7 @@ test "pressing on at the edge of + starts a film, and doesn't skip it" {
   tab = open_window("/", 1280, 800, pointer)
   edge = middle_of(tab, "Zoom in") - Vector(14.0, 0.0)
   for _ in 0..8 { press_at(tab, edge, pointer) }
-  expect tab.value("The forty years") == "0" and tab.is_visible("Pause")
+  expect tab.value(film_slider) == "0" and tab.is_visible("Pause")
 }
 
 test "a double click plays the farm that it first picked, though the orchard shifts" {
@@ -264,7 +264,7 @@ test "wherever its second half lands, a double press on a farm plays that farm f
     picked = tab.address()
     press_at(tab, spot + Vector(slip, 0.0), pointer)
     expect (spot, tab.address()) == (spot, picked.replace("orchard", "film"))
-    expect tab.value("The forty years") == "0" and tab.is_visible("Pause")
+    expect tab.value(film_slider) == "0" and tab.is_visible("Pause")
   }
 }
 

@@ -1,9 +1,7 @@
-import test_tabs { BrowserTab, css }
-import ../driving { come_back, open_still, pear_count }
+import test_tabs { css }
+import ../driving { come_back, open_still, pear_count, sentence }
 
 with test_tabs
-
-fn sentence(tab: BrowserTab) -> Text { tab.texts(css(".sentence"))[0].replace(" ,", ",") }
 
 test "a right click on the sentence moves nothing, and a left click moves the comma there" {
   set_time_limit(120s)

@@ -1,15 +1,12 @@
 import test_tabs { BrowserTab, css, open_tab, role, wait }
-import ../driving { come_back, open_still, pear_count }
+import ../driving {
+  come_back, copy_title, news_line, open_still, pear_count, reading_counts, sentence,
+}
 import ../rules/will { Comma }
 
 with test_tabs
 
-fn counts(tab: BrowserTab) -> List<Text> { tab.texts(css(".choice .count")) }
-fn news(tab: BrowserTab) -> Text { tab.texts(css(".news")).join("") }
-
-fn desk(tab: BrowserTab) -> Text {
-  "{tab.texts(css(".paper h2"))[0]}: {tab.texts(css(".sentence"))[0].replace(" ,", ",")}"
-}
+fn desk(tab: BrowserTab) -> Text { "{copy_title(tab)}: {sentence(tab)}" }
 
 // A tab that has come back after No. 7's comma was moved to after Ann.
 fn after_one_move() -> BrowserTab {
@@ -25,7 +22,7 @@ test "a moved comma comes back, and comes back again" {
     if visit == 2 { tab = come_back(tab) }
     expect desk(tab) == "Copy No. 7: Mary Ann, Lee and Rose"
     expect pear_count(tab) == "46,162" and tab.is_visible("Put back 1 comma")
-    expect news(tab) == "Your moved comma is where you left it."
+    expect news_line(tab) == "Your moved comma is where you left it."
     expect tab.address() == "/?copy=7&view=orchard&moved=7.Ann"
   }
 }
@@ -40,8 +37,8 @@ test "two moves in one line come back, and the filter and the sheet don't" {
   tab.click("Its three lives")
   later = come_back(tab)
   expect later.is_visible("Zoom in") and not later.is_checked("The great scheme paid")
-  expect counts(later)[..4] == ["19,371", "27,470", "53,159", "46,040"]
-  expect news(later) == "Your 2 moved commas are where you left them."
+  expect reading_counts(later) == ["19,371", "27,470", "53,159"] and pear_count(later) == "46,040"
+  expect news_line(later) == "Your 2 moved commas are where you left them."
 }
 
 test "a comma that's put back, by the button or by hand, leaves nothing to bring back" {
@@ -50,7 +47,7 @@ test "a comma that's put back, by the button or by hand, leaves nothing to bring
   if each(true, false) { tab.click("Put back 1 comma") } else { tab.press_in("The comma", "right") }
   later = come_back(tab)
   expect pear_count(later) == "44,484" and later.count(css(".put-back")) == 0
-  expect news(later) == "" and later.stored_keys(:local).is_empty()
+  expect news_line(later) == "" and later.stored_keys(:local).is_empty()
 }
 
 test "an address's moves are made alone, and looking around there leaves mine remembered" {
@@ -58,7 +55,7 @@ test "an address's moves are made alone, and looking around there leaves mine re
   tab = after_one_move()
   tab.visit("/?copy=26&moved=26.Mary")
   expect pear_count(tab) == "44,710" and tab.is_visible("Put back 1 comma")
-  expect news(tab) == "The lamps changed in 3,999 houses."
+  expect news_line(tab) == "The lamps changed in 3,999 houses."
 
   // Neither of these moves the comma, which is already after Mary.
   tab.click(css(".comma"))
@@ -102,7 +99,7 @@ test "my commas come back under whatever else an address names, unless it has a 
 
   // This is a move, though the clerks left that comma there too.
   tab.visit("/?moved=7.Lee")
-  expect pear_count(tab) == "44,484" and news(tab) == ""
+  expect pear_count(tab) == "44,484" and news_line(tab) == ""
 }
 
 test "an address that names a copy shows the clerks' commas, and leaves mine remembered" {
@@ -110,7 +107,7 @@ test "an address that names a copy shows the clerks' commas, and leaves mine rem
   tab = after_one_move()
   tab.visit("/?copy=21&view=film")
   expect desk(tab) == "Copy No. 21: Mary Ann Lee, and Rose" and tab.count(css(".put-back")) == 0
-  expect news(tab) == "" and tab.address() == "/?copy=21&view=film"
+  expect news_line(tab) == "" and tab.address() == "/?copy=21&view=film"
   for address in ["/", "/?sheet=open", "/?copy=100001"] {
     tab.visit(address)
     expect pear_count(tab) == "46,162"
@@ -185,7 +182,7 @@ test "at a friend's address, a drag replaces my commas only if it's let go somew
 const mine = "3.Ann"
 
 fn place_shown(tab: BrowserTab) -> Comma {
-  Comma.all.first_where(comma => desk(tab).ends_with(comma.sentence)) else panic("it has a comma")
+  Comma.all.first_where(comma => sentence(tab) == comma.sentence) else panic("it has a comma")
 }
 
 test "however a drag goes, what's remembered changes only as it's let go somewhere new" {
@@ -243,7 +240,7 @@ test "with the storage full, a move is made as usual, and isn't remembered" {
   tab = open_still("/")
   tab.set_storage_full(true)
   tab.press_in("The comma", "left")
-  expect pear_count(tab) == "46,162" and news(tab) == "The lamps changed in 36,000 houses."
+  expect pear_count(tab) == "46,162" and news_line(tab) == "The lamps changed in 36,000 houses."
   expect_no_error(tab)
   expect pear_count(come_back(tab)) == "44,484"
 }
@@ -255,7 +252,7 @@ test "after a change that couldn't be kept, the earlier commas don't come back i
   tab.click("Copy No. 3")
   tab.press_in("The comma", "left")
   later = come_back(tab)
-  expect pear_count(later) == "44,484" and news(later) == ""
+  expect pear_count(later) == "44,484" and news_line(later) == ""
 }
 
 test "nonsense brings nothing back, and is left alone until the next change replaces it" {
@@ -265,7 +262,7 @@ test "nonsense brings nothing back, and is left alone until the next change repl
   tab.press_in("The comma", "left")
   tab.store(:local, storage_key, nonsense)
   later = come_back(tab)
-  expect pear_count(later) == "44,484" and news(later) == ""
+  expect pear_count(later) == "44,484" and news_line(later) == ""
   expect later.stored(:local, storage_key) == nonsense
   expect_no_error(later)
   later.press_in("The comma", "home")
@@ -280,7 +277,7 @@ test "the line about my commas is clear of Put back, and of the sheet's columns,
   tab.store(:local, storage_key, link.write_moves(moves))
   tab.visit(each("/", "/?sheet=open"))
   expect tab.is_visible("Put back 72 commas")
-  expect news(tab) == "Your 72 moved commas are where you left them."
+  expect news_line(tab) == "Your 72 moved commas are where you left them."
   for width in [280, 320, 544, 545, 624, 625, 1280] {
     tab.resize(width, 700)
     line = tab.bounding_box(css(".news"))

@@ -1,13 +1,11 @@
 // A film keeps its place in the story when its comma moves.
 import test_tabs { BrowserTab, css, wait }
-import ../driving { open_still }
+import ../driving { film_slider, open_still }
 import ../film/cards
 import ../rules/fate { fate_of }
 import ../rules/will { Comma }
 
 with test_tabs
-
-const slider = "The forty years"
 
 fn open_paused(number: Int) -> BrowserTab {
   tab = open_still("/?copy={number}&view=film")
@@ -59,14 +57,15 @@ test "a move by way of a life with no room given comes back to the room" {
   tab = open_paused(274)
   midway = "{reel.card_frame(5) + 130}"
   playing = css(".program [aria-current=true]")
-  tab.type(slider, midway)
+  tab.type(film_slider, midway)
   expect tab.has_text(playing, "Mary Ann Lee gives Lee a room")
   tab.press_in("The comma", "left")
   expect card_begins(tab, "A man comes to tune the piano")
   tab.press_in("The comma", "left")
-  expect tab.has_text(playing, "Mary gives Mary Ann Lee a room") and tab.value(slider) == midway
+  expect tab.has_text(playing, "Mary gives Mary Ann Lee a room")
+    and tab.value(film_slider) == midway
   tab.press_in("The comma", "end")
-  expect tab.has_text(playing, "Mary Ann Lee gives Lee a room") and tab.value(slider) == midway
+  expect tab.has_text(playing, "Mary Ann Lee gives Lee a room") and tab.value(film_slider) == midway
 }
 
 // The order of a story's parts. It's kept apart from the code's on
@@ -122,10 +121,10 @@ test "from every scene, and from either end, moves in a row keep to the part whe
   before = ranks(number, first)
   moments = List.filled_by(before.size, turn => reel.card_frame(turn) + [0, 50, 170, 120][turn % 4])
   for at in moments + [20, reel.last_frame(before.size)] {
-    tab.type(slider, "{at}")
+    tab.type(film_slider, "{at}")
     for comma in [Comma.after_ann, far, first] {
       move_comma(tab, comma)
-      expect tab.value(slider) == "{frame_after_move(at, before, ranks(number, comma))}"
+      expect tab.value(film_slider) == "{frame_after_move(at, before, ranks(number, comma))}"
       expect not tab.is_visible("Pause")
     }
   }

@@ -1,22 +1,23 @@
 // A name that's typed and not picked is heeded once the field is left.
 import test_tabs { BrowserTab, css, role }
-import ../driving { canvas, farm_pixel, open_still }
+import ../driving {
+  canvas, choice_counts, click_farm, farm_pixel, farms_found, guest_counts, guest_field,
+  guests_offered, open_still,
+}
 
 with test_tabs
 
-const field = "Whom Rose took in"
-
 // What the field says, and how many farms are counted.
-fn asked(tab: BrowserTab) -> (Text, Text) { (tab.value(field), tab.texts(css(".found b"))[0]) }
+fn asked(tab: BrowserTab) -> (Text, Text) { (tab.value(guest_field), farms_found(tab)) }
 
 test "Tab picks the guest whose name is typed, or empties the field if it's nobody's" {
   set_time_limit(120s)
   tab = open_still("/")
   for nobody in ["postman", "?"] {
-    tab.type(field, "Lee")
+    tab.type(guest_field, "Lee")
     tab.press("tab")
     expect asked(tab) == ("Lee", "9,437")
-    tab.type(field, nobody)
+    tab.type(guest_field, nobody)
     tab.press("tab")
     expect asked(tab) == ("", "100,000")
   }
@@ -32,17 +33,17 @@ test "the search offers a guest with the apostrophe left out, or the article las
     ("foundling, the", "a foundling", "14,325"),
     ("great aunt", "Mary", "8,621"),
   ] {
-    tab.type(field, words)
-    expect tab.texts(css(".guest > span, [role=option] .count")) == [guest, count]
+    tab.type(guest_field, words)
+    expect guests_offered(tab) == [guest] and guest_counts(tab) == [count]
   }
 
-  tab.type(field, "Mary An")
-  expect tab.texts(css(".guest > span")) == ["Mary Ann", "Mary Ann Lee"]
+  tab.type(guest_field, "Mary An")
+  expect guests_offered(tab) == ["Mary Ann", "Mary Ann Lee"]
 }
 
 test "one press of Watch one heeds the name that's typed" {
   tab = open_still("/")
-  tab.type(field, "clerk")
+  tab.type(guest_field, "clerk")
   tab.click("Watch one")
   expect tab.texts(css(".program h2")) == ["Forty years at farm No. 10"] and tab.is_visible("Pause")
   expect tab.has_text(css(".program"), "Rose takes in the old clerk.")
@@ -52,7 +53,7 @@ test "Watch one starts no film if the name that's typed leaves no farm" {
   set_time_limit(120s)
   tab = open_still("/")
   tab.click("Mary Ann, Lee and Rose")
-  tab.type(field, "Lee")
+  tab.type(guest_field, "Lee")
   if each(false, true) { tab.tap("Watch one") } else { tab.click("Watch one") }
   expect not tab.is_visible("Pause") and asked(tab) == ("Lee", "0")
   expect tab.is_visible("That never happened, in any copy. Try asking for less.")
@@ -62,14 +63,14 @@ test "whatever was typed, a field that's left names the guest who is counted, or
   set_time_limit(120s)
   tab = open_still("/")
   for words in ["a", " LEE?", "ann", "mary ann l", "Rose's cousin", "the soldier", "town"] {
-    tab.type(field, words)
-    first = (tab.texts(css(".guest > span"))[0], tab.texts(css("[role=option] .count"))[0])
+    tab.type(guest_field, words)
+    first = (guests_offered(tab)[0], guest_counts(tab)[0])
     tab.press("tab")
     expect asked(tab) == first and not tab.is_visible(role(:option))
   }
 
   for words in ["", "  ", "“…”", "’", "_", "1888", "🍐", "Мэри", "Lee the bishop"] {
-    tab.type(field, words)
+    tab.type(guest_field, words)
     tab.press("tab")
     expect asked(tab) == ("", "100,000")
   }
@@ -78,8 +79,8 @@ test "whatever was typed, a field that's left names the guest who is counted, or
 test "a guest who is picked from further down the list stays picked when the field is left" {
   set_time_limit(120s)
   tab = open_still("/")
-  tab.type(field, "Lee")
-  second = ("Ann Lee", tab.texts(css("[role=option] .count"))[1])
+  tab.type(guest_field, "Lee")
+  second = ("Ann Lee", guest_counts(tab)[1])
   option = css(".guest > span", text: "Ann Lee")
   if each(false, true) { tab.tap(option) } else { tab.click(option) }
   tab.press("tab")
@@ -89,11 +90,11 @@ test "a guest who is picked from further down the list stays picked when the fie
 test "Tab picks the guest whom the arrows moved to, and otherwise the first match" {
   set_time_limit(120s)
   tab = open_still("/")
-  tab.type(field, "Mary")
+  tab.type(guest_field, "Mary")
   tab.press("down")
   tab.press("tab")
   expect asked(tab) == ("Mary Ann", "9,197")
-  tab.type(field, "Mary")
+  tab.type(guest_field, "Mary")
   tab.press("tab")
   expect asked(tab) == ("Mary", "8,621")
 }
@@ -101,32 +102,32 @@ test "Tab picks the guest whom the arrows moved to, and otherwise the first matc
 test "the arrows count in an empty field, and in place of a guest who was picked" {
   set_time_limit(120s)
   tab = open_still("/")
-  tab.click(field)
+  tab.click(guest_field)
   expect tab.count(role(:option)) == 9
   tab.press("tab")
   expect asked(tab) == ("", "100,000")
   for guest in ["Lee", "Ann Lee"] {
-    tab.click(field)
+    tab.click(guest_field)
     tab.press("down")
-    tab.click(field)
+    tab.click(guest_field)
     expect tab.texts(css("[aria-selected=true] .guest > span")) == [guest]
     tab.press("tab")
-    expect tab.value(field) == guest
+    expect tab.value(guest_field) == guest
   }
 }
 
 test "typing on, Escape or Clear filters forgets where the arrows were" {
   set_time_limit(120s)
   tab = open_still("/")
-  tab.type(field, "Mar")
+  tab.type(guest_field, "Mar")
   tab.press("down")
   tab.press("y")
   tab.press("tab")
   expect asked(tab) == ("Mary", "8,621")
-  tab.type(field, "Le")
+  tab.type(guest_field, "Le")
   for key in ["down", "escape", "tab"] { tab.press(key) }
   expect asked(tab) == ("Lee", "9,437")
-  tab.press_in(field, "up")
+  tab.press_in(guest_field, "up")
   tab.fire_event("Clear filters", "click")
   tab.press("tab")
   expect asked(tab) == ("", "100,000")
@@ -151,7 +152,7 @@ fn after_leaving(tab: BrowserTab, way: WayOut) -> (Text, Text, List<Text>) {
     :click(target) => tab.click(target)
     :tap(target) => tab.tap(target)
     :click_without_focus(target) => tab.fire_event(target, "click")
-    :click_farm(id) => driving.click_farm(tab, id)
+    :click_farm(id) => click_farm(tab, id)
     :tap_farm(id) => {
       pixel = farm_pixel(tab, id)
       tab.finger_down(canvas(), pixel.x, pixel.y)
@@ -162,7 +163,7 @@ fn after_leaving(tab: BrowserTab, way: WayOut) -> (Text, Text, List<Text>) {
 
   address = tab.address()
   if address.contains("film") { tab.click("Back to the orchard") }
-  (address, tab.value(field), tab.texts(css(".choice .count, .found b")))
+  (address, tab.value(guest_field), choice_counts(tab) + [farms_found(tab)])
 }
 
 // This is much quicker than a reload.
@@ -188,12 +189,12 @@ test "however the field is left, the page ends up as if the guest had been picke
   (words, key) = each(("c", "l"), ("Mary", "down"))
   tab = open_still("/?copy=1")
   for way in ways {
-    tab.type(field, words)
+    tab.type(guest_field, words)
     tab.press(key)
     tab.press("enter")
     picked_first = after_leaving(tab, way)
     start_over(tab)
-    tab.type(field, words)
+    tab.type(guest_field, words)
     tab.press(key)
     expect (way, after_leaving(tab, way)) == (way, picked_first)
     start_over(tab)
@@ -203,7 +204,7 @@ test "however the field is left, the page ends up as if the guest had been picke
 test "Clear filters still clears them when the name that's typed leaves no farm" {
   tab = open_still("/")
   tab.click("Mary Ann, Lee and Rose")
-  tab.type(field, "Lee")
+  tab.type(guest_field, "Lee")
   tab.hover("Clear filters")
   tab.pointer_down()
   expect asked(tab) == ("Lee", "0")
@@ -223,7 +224,7 @@ test "leaving the field moves no control, in a window of any shape" {
   ] {
     tab.resize(width, height)
     tab.focus("Clear filters")
-    tab.type(field, "Lee")
+    tab.type(guest_field, "Lee")
     before = tab.bounding_boxes(controls)
     tab.press("tab")
     expect asked(tab) == ("Lee", "0") and tab.bounding_boxes(controls) == before

@@ -1,11 +1,11 @@
 // How the sheet gets on with the orchard and the film that are under it.
 import test_tabs { BrowserTab, css, wait }
-import ../driving { canvas, open_sheet, open_still, reading_shown }
+import ../driving {
+  canvas, film_slider, guest_field, open_sheet, open_still, program, reading_shown,
+}
 import ../film/reel
 
 with test_tabs
-
-const slider = "The forty years"
 
 fn shows_sheet(tab: BrowserTab) -> Bool { tab.is_visible(css(".lives")) }
 
@@ -30,7 +30,7 @@ test "looking changes nothing, however the sheet is closed" {
   if each(false, true) {
     tab.click("Watch its forty years")
     tab.click("Pause")
-    tab.type(slider, "1610")
+    tab.type(film_slider, "1610")
   }
 
   wait(5s)
@@ -58,13 +58,14 @@ test "a film waits under the sheet, and then plays on or stays paused in the sam
   set_time_limit(120s)
   tab = play_the_furs()
   wait(1s)
-  frame = tab.value(slider)
+  frame = tab.value(film_slider)
   tab.click("Its three lives")
   wait(10s)
   tab.press("escape")
-  expect tab.value(slider) == frame
+  expect tab.value(film_slider) == frame
   wait(2s)
-  expect tab.value(slider) != frame and tab.has_text(css(".title-card"), "wraps it in her furs")
+  expect tab.value(film_slider) != frame
+    and tab.has_text(css(".title-card"), "wraps it in her furs")
 
   tab.click("Pause")
   tab.click("Its three lives")
@@ -124,13 +125,13 @@ test "only a card of the present life plays the film, and from that card" {
 test "Enter on any card of the present life, shared or not, plays a paused film from its start" {
   set_time_limit(120s)
   tab = open_still("/?copy=274&view=film&moved=274.Ann")
-  for index, card in tab.texts(css(".program span")) {
+  for index, card in program(tab) {
     tab.click("Pause")
     tab.click("Its three lives")
     expect tab.count(css(".lives tbody button")) == 14
     tab.press_in(css(".lives button", text: card), "enter")
     expect tab.texts(css(".title-card p")) == [card] and tab.is_focused("Pause")
-    expect tab.value(slider) == "{reel.card_frame(index)}"
+    expect tab.value(film_slider) == "{reel.card_frame(index)}"
   }
 }
 
@@ -153,7 +154,7 @@ test "a card is still the first thing shown after the flight to its farm" {
 test "one Escape does one thing: it closes the search's list, calls off a drag or closes the sheet" {
   set_time_limit(120s)
   tab = open_sheet("/")
-  tab.type("Whom Rose took in", "Lee")
+  tab.type(guest_field, "Lee")
   tab.press("escape")
   expect shows_sheet(tab)
   tab.point_at("The comma", 20.0, 30.0)

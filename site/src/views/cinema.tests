@@ -1,5 +1,8 @@
 import test_tabs { BrowserTab, css, wait }
-import ../driving { canvas, click_farm, farm_pixel, open_still, reading_shown }
+import ../driving {
+  canvas, click_farm, copy_title, farm_pixel, film_slider, guest_field, open_still, program,
+  reading_shown,
+}
 import ../rules/fate { fate_of }
 
 with test_tabs
@@ -10,8 +13,6 @@ fn open_film() -> BrowserTab {
   tab.click("Watch its forty years")
   tab
 }
-
-fn program(tab: BrowserTab) -> List<Text> { tab.texts(css(".program li span")) }
 
 fn double_click_farm(tab: BrowserTab, id: Int) {
   pixel = farm_pixel(tab, id)
@@ -54,7 +55,7 @@ test "every card in another farm's program is the one that its film shows" {
 
 test "a bead that's pressed during a film goes to its farm, and plays it from the start" {
   tab = open_film()
-  tab.press_in("The forty years", "end")
+  tab.press_in(film_slider, "end")
   tab.click("Copy No. 3")
   wait(4s)
   expect tab.texts(css(".program h2")) == ["Forty years at farm No. 3"]
@@ -74,7 +75,7 @@ test "a film stops at its end, and can be played again" {
 test "moving the comma during a film changes its lives, and moving it back restores them" {
   tab = open_film()
   tab.click("Pause")
-  tab.press_in("The forty years", "end")
+  tab.press_in(film_slider, "end")
   before = program(tab)
   tab.press_in("The comma", "left")
   expect program(tab)[0].ends_with("Mary Ann and Lee and Rose.")
@@ -88,12 +89,12 @@ test "each farm that a filter offers shows what was asked for" {
   set_time_limit(120s)
   tab = open_still("/")
   tab.click("The pear tree survived")
-  tab.type("Whom Rose took in", "clerk")
+  tab.type(guest_field, "clerk")
   tab.press("enter")
   tab.click("Watch one")
   var seen = Set<Text>()
   for _ in 0..4 {
-    seen.add(tab.texts(css(".paper h2"))[0])
+    seen.add(copy_title(tab))
     expect program(tab).any(card => card.starts_with("Rose takes in the old clerk."))
     expect program(tab).any(card => card.ends_with("The pear tree stands."))
     tab.click("Watch another")
@@ -101,7 +102,7 @@ test "each farm that a filter offers shows what was asked for" {
 
   expect seen.size == 4
   tab.click("Back to the orchard")
-  expect tab.value("Whom Rose took in") == "the old clerk"
+  expect tab.value(guest_field) == "the old clerk"
 }
 
 test "the wheel zooms into a film, and out of it again" {
@@ -186,7 +187,7 @@ test "however and whenever a flight is called off, the whole orchard is at most 
 
 test "the program scrolls to the scene that's playing" {
   tab = open_film()
-  tab.press_in("The forty years", "end")
+  tab.press_in(film_slider, "end")
   expect tab.texts(css(".program [aria-current=true] time")) == ["1928"]
   expect tab.bounding_box(css(".program li:last-child")).overlaps(tab.bounding_box(css(".program")))
 }
@@ -223,5 +224,5 @@ test "the watched farm's own bead leaves its film as it is, and another's plays 
   wait(1s)
   tab.click("Copy No. 13")
   expect tab.address() == "/?copy=13&view=film" and tab.is_visible("Pause")
-  expect tab.value("The forty years") == "0"
+  expect tab.value(film_slider) == "0"
 }

@@ -1,19 +1,14 @@
-import test_tabs { BrowserTab, css, role }
-import ../driving { open_still, reading_shown }
-import ../orchard/planting
+import test_tabs { css, role }
+import ../clerks
+import ../driving {
+  choice_counts, farms_found, guest_counts, guest_field, guests_offered, open_still, pear_count,
+  reading_counts, reading_shown, story_counts,
+}
 import ../rules/commas { Move }
 import ../rules/fate { fate_of }
 import ../rules/story { Scene }
-import ../state/estate
 
 with test_tabs
-
-fn commas_after(moves: [Move]) -> List<Comma> {
-  lineage = planting.plant().lineage
-  var all = commas.as_copied(lineage, estate.clerks_seed)
-  for move in moves { all = commas.moved(lineage, all, move) }
-  all
-}
 
 // Counts the slow way, by going through the scenes of every film.
 fn films_where(all: [Comma], is_wanted: fn([Scene]) -> Bool) -> Text {
@@ -31,14 +26,12 @@ fn houses_a_relative(film: [Scene]) -> Bool {
   people.family.any(who => film.has(:room_given(who)) or film.has(:rose_takes_in(who)))
 }
 
-fn found(tab: BrowserTab) -> Text { tab.texts(css(".found b"))[0] }
-
 test "each filter's number is the number of films that show it" {
   set_time_limit(120s)
   tab = open_still("/")
-  all = commas_after([])
-  expect found(tab) == "100,000"
-  expect tab.texts(css(".choice .count"))
+  all = clerks.as_copied().commas
+  expect farms_found(tab) == "100,000"
+  expect choice_counts(tab)
     == Comma.all.map(comma => all.count(it => it == comma).with_commas()) + [
       films_where(all, saves_the_tree),
       films_where(all, houses_a_relative),
@@ -51,17 +44,20 @@ test "filters combine, follow a comma that's moved, and come back with it" {
   set_time_limit(120s)
   tab = open_still("/")
   tab.click("The pear tree survived")
-  promised = tab.texts(css(".choice .count"))[4]
+  promised = story_counts(tab)[1]
   tab.click("Someone left out was given a room anyway")
-  expect found(tab) == promised
-  expect promised
-    == films_where(commas_after([]), film => saves_the_tree(film) and houses_a_relative(film))
+  expect farms_found(tab) == promised
+  expect promised == films_where(
+    clerks.as_copied().commas,
+    film => saves_the_tree(film) and houses_a_relative(film),
+  )
   tab.press_in("The comma", "home")
-  moved = commas_after([Move { id: 6, to: :after_mary }])
-  expect found(tab) != promised
-  expect found(tab) == films_where(moved, film => saves_the_tree(film) and houses_a_relative(film))
+  moved = clerks.as_copied().commas_after([Move { id: 6, to: :after_mary }])
+  expect farms_found(tab) != promised
+  expect farms_found(tab)
+    == films_where(moved, film => saves_the_tree(film) and houses_a_relative(film))
   tab.press_in("The comma", "end")
-  expect found(tab) == promised
+  expect farms_found(tab) == promised
 }
 
 test "only the farms that pass stay lit" {
@@ -89,32 +85,32 @@ test "with two filters on, a farm is lit only if it passes both, even after a mo
 test "a search finds whom Rose takes in, and editing it lets the guest go" {
   set_time_limit(120s)
   tab = open_still("/")
-  tab.type("Whom Rose took in", " LEE")
-  expect tab.texts(css(".guest > span")) == ["Lee", "Ann Lee", "Mary Ann Lee"]
-  lees = films_where(commas_after([]), film => film.has(:rose_takes_in(:lee)))
-  expect tab.texts(css("[role=option] .count"))[0] == lees
+  tab.type(guest_field, " LEE")
+  expect guests_offered(tab) == ["Lee", "Ann Lee", "Mary Ann Lee"]
+  lees = films_where(clerks.as_copied().commas, film => film.has(:rose_takes_in(:lee)))
+  expect guest_counts(tab)[0] == lees
   tab.press("enter")
-  expect tab.value("Whom Rose took in") == "Lee" and found(tab) == lees
-  tab.type("Whom Rose took in", "the bishop")
-  expect tab.count(role(:option)) == 0 and found(tab) == "100,000"
+  expect tab.value(guest_field) == "Lee" and farms_found(tab) == lees
+  tab.type(guest_field, "the bishop")
+  expect tab.count(role(:option)) == 0 and farms_found(tab) == "100,000"
 }
 
 test "a search for “the soldier” finds him, and so does one that's typed as the field suggests" {
   tab = open_still("/")
-  tab.type("Whom Rose took in", "the soldier")
-  expect tab.texts(css(".guest > span")) == ["a soldier"]
-  tab.type("Whom Rose took in", "A foundling?")
-  expect tab.texts(css(".guest > span")) == ["a foundling"]
+  tab.type(guest_field, "the soldier")
+  expect guests_offered(tab) == ["a soldier"]
+  tab.type(guest_field, "A foundling?")
+  expect guests_offered(tab) == ["a foundling"]
 }
 
 test "asking for the impossible says so, and can be cleared" {
   tab = open_still("/")
-  tab.type("Whom Rose took in", "fiddle")
+  tab.type(guest_field, "fiddle")
   tab.press("enter")
   tab.click("Mary Ann, Lee and Rose")
-  expect found(tab) == "0" and tab.is_visible(css(".nothing"))
+  expect farms_found(tab) == "0" and tab.is_visible(css(".nothing"))
   tab.click("Clear filters")
-  expect found(tab) == "100,000" and tab.value("Whom Rose took in") == ""
+  expect farms_found(tab) == "100,000" and tab.value(guest_field) == ""
   expect not tab.is_checked("Mary Ann, Lee and Rose")
 }
 
@@ -123,31 +119,31 @@ test "the number beside each guest heeds the filters and a moved comma, and is w
   tab = open_still("/?moved=7.Ann")
   tab.click("The pear tree survived")
   tab.click("The great scheme paid")
-  tab.type("Whom Rose took in", "lee")
-  all = commas_after([Move { id: 6, to: :after_ann }])
+  tab.type(guest_field, "lee")
+  all = clerks.as_copied().commas_after([Move { id: 6, to: :after_ann }])
   counts = [people.Person.lee, :ann_lee, :mary_ann_lee].map(
     guest => films_where(
       all,
       film => saves_the_tree(film) and film.has(:success) and film.has(:rose_takes_in(guest)),
     )
   )
-  expect tab.texts(css("[role=option] .count")) == counts
+  expect guest_counts(tab) == counts
   tab.click(css(".guest > span", text: "Ann Lee"))
-  expect found(tab) == counts[1]
+  expect farms_found(tab) == counts[1]
 
   // The other numbers heed the guest in turn.
-  expect tab.texts(css(".choice .count"))[3] == counts[1]
+  expect pear_count(tab) == counts[1]
 }
 
 test "a second reading takes the place of the first, and lights as many farms as it said" {
   set_time_limit(120s)
   tab = open_still("/")
   tab.click("The great scheme paid")
-  promised = tab.texts(css(".reading .choice .count"))
+  promised = reading_counts(tab)
   tab.click("Mary, Ann Lee and Rose")
-  expect tab.texts(css(".reading .choice .count")) == promised and found(tab) == promised[0]
+  expect reading_counts(tab) == promised and farms_found(tab) == promised[0]
   tab.click("Mary Ann, Lee and Rose")
-  expect found(tab) == promised[1] and not tab.is_checked("Mary, Ann Lee and Rose")
+  expect farms_found(tab) == promised[1] and not tab.is_checked("Mary, Ann Lee and Rose")
   expect tab.is_checked("Mary Ann, Lee and Rose") and tab.is_checked("The great scheme paid")
 }
 
@@ -155,7 +151,7 @@ test "the farms that pass are offered in order, going round from the last copy" 
   tab = open_still("/?copy=100000")
   tab.click("The pear tree survived")
   tab.click("Watch one")
-  for id, comma in commas_after([])[..12] {
+  for id, comma in clerks.as_copied().commas[..12] {
     if not saves_the_tree(story.scenes(fate_of(id, comma))) { continue }
     expect tab.texts(css(".program h2")) == ["Forty years at farm No. {id + 1}"]
     tab.click("Watch another")

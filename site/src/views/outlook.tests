@@ -1,9 +1,7 @@
 import test_tabs { BrowserTab, css }
-import ../driving { open_sheet, open_still }
+import ../driving { farms_found, guest_field, heirs, open_sheet, open_still, story_counts }
 
 with test_tabs
-
-const field = "Whom Rose took in"
 
 fn said(tab: BrowserTab, comma: Comma) -> List<Text> {
   tab.texts(css(".reading-{comma.name} .forecast p"))
@@ -12,9 +10,6 @@ fn said(tab: BrowserTab, comma: Comma) -> List<Text> {
 fn move_button(comma: Comma) -> Text {
   css(".reading-{comma.name} button", text: "Move the comma here")
 }
-
-// The counts beside the four choices under “In the next forty years”.
-fn counts(tab: BrowserTab) -> List<Text> { tab.texts(css(".choice .count"))[3..] }
 
 const from_seven_to_mary: List<Text> = [
   "The lamps would change in 36,000 houses.",
@@ -36,9 +31,9 @@ test "No. 7's other two columns say what a move would do, and their buttons make
   set_time_limit(120s)
   tab = open_sheet("/")
   expect Comma.all.map(comma => said(tab, comma)) == [from_seven_to_mary, from_seven_to_ann, []]
-  expect counts(tab) == ["44,484", "52,431", "20,069", "49,815"]
+  expect story_counts(tab) == ["44,484", "52,431", "20,069", "49,815"]
   tab.click(move_button(:after_ann))
-  expect counts(tab) == ["46,162", "57,294", "20,027", "48,094"]
+  expect story_counts(tab) == ["46,162", "57,294", "20,027", "48,094"]
   expect tab.is_visible("The lamps changed in 36,000 houses.")
     and tab.is_visible("Put back 1 comma")
   expect said(tab, :after_lee)[1] == "8,473 pear trees saved, 10,151 lost"
@@ -61,13 +56,13 @@ test "with a filter and a guest, it also says how many farms would be lit and di
   set_time_limit(120s)
   tab = open_sheet("/")
   tab.click("The pear tree survived")
-  tab.type(field, "Lee")
+  tab.type(guest_field, "Lee")
   tab.press("enter")
-  expect tab.texts(css(".found b")) == ["4,222"]
+  expect farms_found(tab) == "4,222"
   expect said(tab, :after_mary) == from_seven_to_mary + ["1,627 farms newly lit, 1,538 dimmed"]
   expect said(tab, :after_ann) == from_seven_to_ann + ["762 farms newly lit, 1,563 dimmed"]
   tab.click(move_button(:after_mary))
-  expect tab.texts(css(".found b")) == ["4,311"]
+  expect farms_found(tab) == "4,311"
 }
 
 test "a copy with no descendants is spoken of in the singular, and its zeros are shown" {
@@ -85,7 +80,7 @@ test "after a move by keyboard, Tab goes on to the next column's button" {
   tab = open_still("/")
   tab.press_in("Its three lives", "enter")
   for key in ["tab", "enter", "tab"] { tab.press(key) }
-  expect tab.texts(css(".heirs span")) == ["Mary", "Ann Lee", "Rose"]
+  expect heirs(tab) == ["Mary", "Ann Lee", "Rose"]
   expect tab.is_focused(move_button(:after_ann))
 }
 
@@ -94,7 +89,7 @@ test "leaving the search field moves none of the sheet's buttons, so the press i
   tab = open_sheet("/?copy=1")
   for width in [280, 390, 700, 993, 1280] {
     tab.resize(width, 1800)
-    tab.type(field, "Lee")
+    tab.type(guest_field, "Lee")
     before = tab.bounding_boxes(css(".lives button"))
     tab.press("tab")
     expect tab.count(css(".lit p")) == 2 and tab.bounding_boxes(css(".lives button")) == before

@@ -1,5 +1,5 @@
 import test_tabs { BrowserTab, css }
-import ../driving { color_shown, farm_pixel, frame, open_still }
+import ../driving { color_shown, farm_pixel, film_slider, frame, open_still }
 import ../film/farmhouse
 import ../film/reel
 import ../rules/people { Person }
@@ -45,7 +45,7 @@ test "a film ends with the lamps and the tree that its cards told of, and so doe
   tab = open_still("/?copy=7&view=film&moved=7.Mary")
   expect cards_say(tab, "gives Lee a room") and cards_say(tab, "Rose takes in Mary Ann.")
   expect cards_say(tab, "The pear tree stands.")
-  tab.press_in("The forty years", "end")
+  tab.press_in(film_slider, "end")
   expect farm_shown(tab, in_last_frame) == "amber rose amber rose dark rose dark dark"
   tab.click("Back to the orchard")
   expect farm_shown(tab, in_cameo) == "amber rose amber rose dark rose dark dark"
@@ -54,7 +54,7 @@ test "a film ends with the lamps and the tree that its cards told of, and so doe
 test "the sky shows where a pear tree was lost, and a moved comma changes a cameo's lamps" {
   tab = open_still("/?copy=3&view=film")
   expect cards_say(tab, "The pear tree is gone.") and cards_say(tab, "Mary is turned away.")
-  tab.press_in("The forty years", "end")
+  tab.press_in(film_slider, "end")
   lonely = "dark dark dark dark silver rose dark silver"
   expect farm_shown(tab, in_last_frame) == lonely
   expect cards_say(tab, "Beside the stump")
@@ -73,7 +73,7 @@ test "a film opens with only the heirs' lamps, and can end with a stranger's lam
     and cards_say(tab, "remembers a lacemaker,")
   tab.click("Pause")
   expect farm_shown(tab, in_first_frame) == "dark dark dark dark silver rose dark dark"
-  tab.press_in("The forty years", "end")
+  tab.press_in(film_slider, "end")
   expect farm_shown(tab, in_last_frame) == "dark dark dark dark silver rose rose silver"
   expect color_shown(tab, in_last_frame(tab, sapling_stem)) == "dark"
   tab.click("Back to the orchard")
@@ -83,7 +83,7 @@ test "a film opens with only the heirs' lamps, and can end with a stranger's lam
 // The colors at the height of a horse's back, and at that of a tower's top.
 fn scheme_shown(tab: BrowserTab) -> List<Text> {
   tab.click("Pause")
-  tab.type("The forty years", "{reel.card_frame(3) - 10}")
+  tab.type(film_slider, "{reel.card_frame(3) - 10}")
   [-75.0, -190.0].map(y => color_shown(tab, in_paddock(tab, Vector(485.0, y))))
 }
 

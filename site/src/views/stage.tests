@@ -1,5 +1,5 @@
-import test_tabs { BrowserTab, css, wait }
-import ../driving { canvas, click_farm, open_still }
+import test_tabs { css, wait }
+import ../driving { canvas, click_farm, copy_title, open_still }
 
 with test_tabs
 
@@ -12,7 +12,7 @@ test "a press on the ringed speck, when it's 8 pixels wide, starts its film" {
   tab.click("Zoom in")
   tab.click("Zoom in")
   click_farm(tab, 39_999)
-  expect tab.texts(css(".paper h2")) == ["Copy No. 40,000"] and tab.is_visible("Pause")
+  expect copy_title(tab) == "Copy No. 40,000" and tab.is_visible("Pause")
 }
 
 test "a double click on the empty sky picks nothing, and + goes by way of the farms to a film" {

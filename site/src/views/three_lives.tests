@@ -1,5 +1,5 @@
 import test_tabs { BrowserTab, css }
-import ../driving { color_in, open_sheet }
+import ../driving { canvas, color_in, open_sheet, open_still }
 import ../film/farmhouse
 import ../rules/people
 import ../vector { Vector }
@@ -106,7 +106,7 @@ test "the pictures have each life's tree and lamps, and follow the chosen copy" 
 
 test "the keyboard goes into the sheet, and comes back to its button" {
   set_time_limit(120s)
-  tab = driving.open_still("/")
+  tab = open_still("/")
   for keys in [["down", "escape"], ["shift+tab", "enter"]] {
     tab.press_in("Its three lives", "enter")
     expect tab.is_focused(css(".lives"))
@@ -117,7 +117,7 @@ test "the keyboard goes into the sheet, and comes back to its button" {
 
 test "on a phone a row's cards are stacked, and each says whose it is" {
   set_time_limit(120s)
-  tab = driving.open_still("/?copy=274")
+  tab = open_still("/?copy=274")
   tab.resize(390, 800)
   tab.tap("Its three lives")
   expect cells(tab, 1901) == [
@@ -135,7 +135,7 @@ test "on a phone that's on its side, Close brings the whole film back into view"
   tab = open_sheet("/?view=film")
   tab.resize(800, 360)
   tab.tap("Close")
-  expect tab.bounding_box(driving.canvas()).y > -1.0
+  expect tab.bounding_box(canvas()).y > -1.0
 }
 
 // The widths include both sides of each change of layout.
