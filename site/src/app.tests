@@ -126,9 +126,8 @@ test "lamps change in a copy and its descendants alone, and change back" {
 }
 
 test "a change reaches the nearer lamps first" {
-  tab = open_still("/")
+  tab = open_still("/", frame_rate: 10)
   tab.set_reduced_motion(false)
-  tab.set_frame_rate(10)
   tab.press_in("The comma", "home")
   wait(500ms)
   expect reading_shown(tab, 20) == "silver"
@@ -138,9 +137,8 @@ test "a change reaches the nearer lamps first" {
 
 test "moves that are made while a ripple is still running all show in the end" {
   set_time_limit(120s)
-  tab = open_still("/")
+  tab = open_still("/", frame_rate: 5)
   tab.set_reduced_motion(false)
-  tab.set_frame_rate(5)
   tab.press_in("The comma", "left")
   wait(400ms)
   tab.click("Copy No. 3")
@@ -176,8 +174,7 @@ test "someone with only a keyboard can find out who Rose is" {
 
 test "the keyboard reaches every tooltip, in the orchard and in a film" {
   set_time_limit(120s)
-  tab = open_still(each("/", "/?view=film"))
-  tab.set_frame_rate(2)
+  tab = open_still(each("/", "/?view=film"), frame_rate: 2)
   expect tips_by_keyboard(tab).size == tab.count(css("[data-tip]:not(:disabled)"))
 }
 
@@ -252,7 +249,6 @@ test "the orchard and a film fit a screen of any width" {
 
 test "the page survives someone who presses anything" {
   set_time_limit(240s)
-  tab = open_still("/")
-  tab.set_frame_rate(2)
+  tab = open_still("/", frame_rate: 2)
   tab.run_random_steps(40)
 }

@@ -9,12 +9,19 @@ pub const film_slider = "The forty years"
 
 pub fn canvas() -> Text { css(".stage > canvas") }
 
-// Opens the page with its animations turned off, so that each step's result shows at once.
-pub fn open_still(address: Str) -> BrowserTab {
+pub type Pointer = mouse | finger
+pub data Device { width: Int = 1280, height: Int = 800, pointer: Pointer = :mouse }
+
+// Opens the page with its animations turned off, so that each step's result shows at once. A film
+// still plays, and a low `frame_rate` makes that cheap to wait through.
+pub fn open_still(address: Str, device: Device = Device {}, frame_rate: Int? = none) -> BrowserTab {
   tab = open_blank_tab()
+  if device.pointer == :finger { tab.add_touch_screen() }
+  tab.resize(device.width, device.height)
   tab.set_reduced_motion(true)
   tab.visit(address)
   wait(50ms)
+  if frame_rate is some(rate) { tab.set_frame_rate(rate) }
   tab
 }
 

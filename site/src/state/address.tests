@@ -37,8 +37,7 @@ test "an address opens the same sheet in a new tab" {
 
 test "a film that an address has under the sheet waits at its start" {
   set_time_limit(120s)
-  tab = open_still("/?copy=21&view=film&sheet=open")
-  tab.set_frame_rate(4)
+  tab = open_still("/?copy=21&view=film&sheet=open", frame_rate: 4)
   wait(5s)
   expect tab.address() == "/?copy=21&view=film&sheet=open"
   tab.click("Close")

@@ -1,6 +1,8 @@
 // The second half of a double press never acts on what has taken the first one's place.
-import test_tabs { BrowserTab, css, open_blank_tab, wait }
-import ../driving { canvas, come_back, film_slider, guest_field, open_still, pear_count }
+import test_tabs { BrowserTab, css, wait }
+import ../driving {
+  Device, Pointer, canvas, come_back, film_slider, guest_field, open_still, pear_count,
+}
 import ../vector { Vector }
 
 with test_tabs
@@ -8,18 +10,11 @@ with test_tabs
 // Presses that are this far apart are single ones, even at two frames a second.
 const pause = 1100ms
 
-type Pointer = mouse | finger
+const phone = Device { width: 390, height: 664, pointer: :finger }
+const narrow_window = Device { width: 900 }
 
-fn open_window(address: Str, width: Int, height: Int, pointer: Pointer) -> BrowserTab {
-  tab = open_blank_tab()
-  if pointer == :finger { tab.add_touch_screen() }
-  tab.set_reduced_motion(true)
-  tab.resize(width, height)
-  tab.visit(address)
-  tab.set_frame_rate(2)
-  wait(pause)
-  tab
-}
+// At this width, the desk grows for some readings, and the orchard shifts to make room.
+const shifting_window = Device { width: 1024, height: 768 }
 
 // Presses whatever is at this spot of the window.
 fn press_at(tab: BrowserTab, spot: Vector, pointer: Pointer) {
@@ -58,7 +53,7 @@ fn card_for_1893() -> Text { css(".lives button", showing: "who keeps house for 
 
 test "on a phone, a double tap on a card plays its film and moves no comma" {
   set_time_limit(120s)
-  tab = open_window("/", 390, 664, :finger)
+  tab = open_still("/", device: phone, frame_rate: 2)
   tab.tap("Its three lives")
   wait(pause)
   scroll_to(tab, card_for_1893(), 476.0)
@@ -73,8 +68,7 @@ test "on a phone, a double tap on a card plays its film and moves no comma" {
 
 test "a double click on Watch its forty years plays the film, and a later click leaves it" {
   set_time_limit(120s)
-  tab = open_still("/")
-  tab.set_frame_rate(2)
+  tab = open_still("/", frame_rate: 2)
   tab.set_reduced_motion(each(true, false))
   tab.double_click("Watch its forty years")
   wait(2s)
@@ -108,35 +102,35 @@ fn expect_one_press(tab: BrowserTab, target: Str, pointer: Pointer) {
 // The steps are smaller than the sentence or a button is high, so each of those gets its turn.
 test "wherever a card is in the sheet, a double press does what one press does" {
   set_time_limit(240s)
-  (width, height, pointer) = each((390, 664, Pointer.finger), (900, 800, :mouse))
-  tab = open_window("/?view=film", width, height, pointer)
+  device = each(phone, narrow_window)
+  tab = open_still("/?view=film", device: device, frame_rate: 2)
   for down in 60..430 by 30 {
     tab.press_in("Its three lives", "enter")
     scroll_to(tab, card_for_1893(), tab.bounding_box(css(".lives")).y + F64(down))
-    expect_one_press(tab, card_for_1893(), pointer)
+    expect_one_press(tab, card_for_1893(), device.pointer)
     expect tab.address() == "/?copy=7&view=film" and tab.is_visible("Pause")
   }
 }
 
 test "wherever a line or Watch is in the window, a double press does what one press does" {
   set_time_limit(240s)
-  (width, height, pointer) = each((390, 664, Pointer.finger), (900, 800, :mouse))
+  device = each(phone, narrow_window)
   target = each(css("#scene-3 button"), "Watch its forty years")
-  tab = open_window("/?view=film", width, height, pointer)
-  for down in 30..height - 20 by 30 {
+  tab = open_still("/?view=film", device: device, frame_rate: 2)
+  for down in 30..device.height - 20 by 30 {
     if target == "Watch its forty years" { tab.press("escape") }
     scroll_to(tab, target, F64(down))
-    expect_one_press(tab, target, pointer)
+    expect_one_press(tab, target, device.pointer)
     expect tab.address() == "/?copy=7&view=film" and tab.is_visible("Pause")
   }
 }
 
 test "a double press on any other control that goes away does what one press does" {
   set_time_limit(240s)
-  (width, height, pointer) = each((390, 664, Pointer.finger), (1280, 800, :mouse))
-  tab = open_window("/?copy=99000&view=film&sheet=open", width, height, pointer)
+  device = each(phone, Device {})
+  tab = open_still("/?copy=99000&view=film&sheet=open", device: device, frame_rate: 2)
   tab.hover("Close")
-  expect_one_press(tab, "Close", pointer)
+  expect_one_press(tab, "Close", device.pointer)
   tab.press_in("Its three lives", "enter")
   for target in [
     css(".reading-after_ann .outlook button"),
@@ -147,13 +141,13 @@ test "a double press on any other control that goes away does what one press doe
     "See the whole orchard",
   ] {
     tab.hover(target)
-    expect_one_press(tab, target, pointer)
+    expect_one_press(tab, target, device.pointer)
   }
 
   tab.type(guest_field, "a")
   for target in [css("[role=option]", showing: "a soldier"), "Clear filters"] {
     tab.hover(target)
-    expect_one_press(tab, target, pointer)
+    expect_one_press(tab, target, device.pointer)
   }
 }
 
@@ -187,7 +181,7 @@ test "a key counts at once, even after a second half that was stopped" {
 test "a button that stays where it is counts every press" {
   set_time_limit(120s)
   pointer = each(Pointer.mouse, :finger)
-  tab = open_window("/", 1280, 800, pointer)
+  tab = open_still("/", device: Device { pointer }, frame_rate: 2)
   double_press_at(tab, middle_of(tab, "The pear tree survived"), pointer)
   expect not tab.is_checked("The pear tree survived")
   double_press_at(tab, middle_of(tab, "Zoom in"), pointer)
@@ -215,7 +209,7 @@ test "quick presses on neighbors that haven't moved all count" {
 test "pressing on at the edge of + starts a film, and doesn't skip it" {
   set_time_limit(120s)
   pointer = each(Pointer.mouse, :finger)
-  tab = open_window("/", 1280, 800, pointer)
+  tab = open_still("/", device: Device { pointer }, frame_rate: 2)
   edge = middle_of(tab, "Zoom in") - Vector(14.0, 0.0)
   for _ in 0..8 { press_at(tab, edge, pointer) }
   expect tab.value(film_slider) == "0" and tab.is_visible("Pause")
@@ -223,7 +217,7 @@ test "pressing on at the edge of + starts a film, and doesn't skip it" {
 
 test "a double click plays the farm that it first picked, though the orchard shifts" {
   set_time_limit(120s)
-  tab = open_window("/", 1024, 768, :mouse)
+  tab = open_still("/", device: shifting_window, frame_rate: 2)
   double_press_at(tab, Vector(480.0, 130.0), :mouse)
   expect tab.address() == "/?copy=73510&view=film" and tab.is_visible("Pause")
 }
@@ -241,9 +235,8 @@ fn show_farms(tab: BrowserTab) {
 // The lower spots are where the desk, the zoom buttons or a film's controls may arrive.
 test "wherever its second half lands, a double press on a farm plays that farm from its start" {
   set_time_limit(240s)
-  (width, height, pointer) =
-    each((1024, 768, Pointer.mouse), (1024, 768, :finger), (390, 664, :finger))
-  tab = open_window("/", width, height, pointer)
+  device = each(shifting_window, Device { ..shifting_window, pointer: :finger }, phone)
+  tab = open_still("/", device: device, frame_rate: 2)
   for (across, up, slip, is_picked_before) in [
     (0.6, 150.0, 15.0, false),
     (0.5, 5.0, 0.0, false),
@@ -256,13 +249,13 @@ test "wherever its second half lands, a double press on a farm plays that farm f
     box = tab.bounding_box(canvas())
     spot = Vector(box.x + across * box.width, box.y + box.height - up)
     if is_picked_before {
-      press_at(tab, spot, pointer)
+      press_at(tab, spot, device.pointer)
       wait(pause)
     }
 
-    press_at(tab, spot, pointer)
+    press_at(tab, spot, device.pointer)
     picked = tab.address()
-    press_at(tab, spot + Vector(slip, 0.0), pointer)
+    press_at(tab, spot + Vector(slip, 0.0), device.pointer)
     expect (spot, tab.address()) == (spot, picked.replace("orchard", "film"))
     expect tab.value(film_slider) == "0" and tab.is_visible("Pause")
   }
@@ -270,7 +263,7 @@ test "wherever its second half lands, a double press on a farm plays that farm f
 
 test "a drag that begins just after a farm is picked moves the orchard, and plays nothing" {
   set_time_limit(120s)
-  tab = open_window("/", 1280, 800, :mouse)
+  tab = open_still("/", frame_rate: 2)
   show_farms(tab)
   before = tab.color_at(canvas(), 300.0, 300.0)
   press_at(tab, Vector(900.0, 400.0), :mouse)
@@ -284,8 +277,7 @@ test "a drag that begins just after a farm is picked moves the orchard, and play
 
 test "a double click on a film's picture pauses it once, and a later one plays it" {
   set_time_limit(120s)
-  tab = open_still("/?copy=7&view=film")
-  tab.set_frame_rate(4)
+  tab = open_still("/?copy=7&view=film", frame_rate: 4)
   tab.double_click(canvas())
   expect tab.is_visible("Play")
   wait(2s)

@@ -7,19 +7,13 @@ import ../rules/will { Comma }
 
 with test_tabs
 
-fn open_paused(number: Int) -> BrowserTab {
-  tab = open_still("/?copy={number}&view=film")
-  tab.set_frame_rate(4)
-  tab.click("Pause")
-  tab
-}
-
 fn card_begins(tab: BrowserTab, words: Str) -> Bool {
   tab.texts(css(".title-card p")).any(card => card.starts_with(words))
 }
 
 test "a move while the pear tree is being saved shows who saves it instead" {
-  tab = open_paused(7)
+  tab = open_still("/?copy=7&view=film", frame_rate: 4)
+  tab.click("Pause")
   tab.click(css(".program button", showing: "wraps it in her furs"))
   tab.press_in("The comma", "left")
   expect card_begins(tab, "Mary Ann keeps a lantern under it all night") and tab.is_visible("Play")
@@ -29,7 +23,8 @@ test "a move while the pear tree is being saved shows who saves it instead" {
 
 test "a move during the last card shows a shorter film's last card, and plays on" {
   set_time_limit(120s)
-  tab = open_paused(21)
+  tab = open_still("/?copy=21&view=film", frame_rate: 4)
+  tab.click("Pause")
   tab.click(css(".program li:last-child button"))
   tab.click("Play")
   wait(1s)
@@ -42,7 +37,8 @@ test "a move during the last card shows a shorter film's last card, and plays on
 
 test "a film that has ended stays at its end, though the new one is longer" {
   set_time_limit(120s)
-  tab = open_paused(7)
+  tab = open_still("/?copy=7&view=film", frame_rate: 4)
+  tab.click("Pause")
   tab.click(css(".program li:last-child button"))
   tab.click("Play")
   wait(11s)
@@ -54,7 +50,8 @@ test "a film that has ended stays at its end, though the new one is longer" {
 
 test "a move by way of a life with no room given comes back to the room" {
   set_time_limit(120s)
-  tab = open_paused(274)
+  tab = open_still("/?copy=274&view=film", frame_rate: 4)
+  tab.click("Pause")
   midway = "{reel.card_frame(5) + 130}"
   playing = css(".program [aria-current=true]")
   tab.type(film_slider, midway)
@@ -116,7 +113,8 @@ test "from every scene, and from either end, moves in a row keep to the part whe
   set_time_limit(240s)
   (number, first, far) =
     each((274, Comma.after_mary, Comma.after_lee), (7, :after_lee, :after_mary))
-  tab = open_paused(number)
+  tab = open_still("/?copy={number}&view=film", frame_rate: 4)
+  tab.click("Pause")
   move_comma(tab, first)
   before = ranks(number, first)
   moments = List.filled_by(before.size, turn => reel.card_frame(turn) + [0, 50, 170, 120][turn % 4])
@@ -132,7 +130,8 @@ test "from every scene, and from either end, moves in a row keep to the part whe
 
 test "a drag keeps to the first part too, until the film plays on or I seek" {
   set_time_limit(120s)
-  tab = open_paused(274)
+  tab = open_still("/?copy=274&view=film", frame_rate: 4)
+  tab.click("Pause")
   playing = css(".program [aria-current=true]")
   tab.click(css(".program button", showing: "gives Lee a room"))
   tab.point_at("The comma", 185.0, 30.0)

@@ -9,13 +9,6 @@ with test_tabs
 
 fn shows_sheet(tab: BrowserTab) -> Bool { tab.is_visible(css(".lives")) }
 
-fn play_the_furs() -> BrowserTab {
-  tab = open_still("/?view=film")
-  tab.set_frame_rate(4)
-  tab.click(css(".program button", showing: "wraps it in her furs"))
-  tab
-}
-
 // All of the page's words, and a line of pixels across its canvas.
 fn all_that_shows(tab: BrowserTab) -> (Text, Text, List<test_tabs.TestColor>) {
   pixels = List.filled_by(80, step => tab.color_at(canvas(), 10.0 * F64(step), 300.0))
@@ -56,7 +49,8 @@ test "the orchard shows a move that was made while it was covered, in a window t
 
 test "a film waits under the sheet, and then plays on or stays paused in the same part" {
   set_time_limit(120s)
-  tab = play_the_furs()
+  tab = open_still("/?view=film", frame_rate: 4)
+  tab.click(css(".program button", showing: "wraps it in her furs"))
   wait(1s)
   frame = tab.value(film_slider)
   tab.click("Its three lives")

@@ -7,13 +7,6 @@ import ../rules/fate { fate_of }
 
 with test_tabs
 
-fn open_film() -> BrowserTab {
-  tab = open_still("/")
-  tab.set_frame_rate(4)
-  tab.click("Watch its forty years")
-  tab
-}
-
 fn double_click_farm(tab: BrowserTab, id: Int) {
   pixel = farm_pixel(tab, id)
   tab.point_at(canvas(), pixel.x, pixel.y)
@@ -27,7 +20,8 @@ fn shows_whole_orchard(tab: BrowserTab) -> Bool {
 
 test "a film plays its cards in turn, and waits while it's paused" {
   set_time_limit(120s)
-  tab = open_film()
+  tab = open_still("/", frame_rate: 4)
+  tab.click("Watch its forty years")
   wait(4s)
   expect tab.texts(css(".title-card p"))
     == ["The will is read under the pear tree. The farm goes to Mary Ann Lee and Rose."]
@@ -54,7 +48,8 @@ test "every card in another farm's program is the one that its film shows" {
 }
 
 test "a bead that's pressed during a film goes to its farm, and plays it from the start" {
-  tab = open_film()
+  tab = open_still("/", frame_rate: 4)
+  tab.click("Watch its forty years")
   tab.press_in(film_slider, "end")
   tab.click("Copy No. 3")
   wait(4s)
@@ -63,7 +58,8 @@ test "a bead that's pressed during a film goes to its farm, and plays it from th
 }
 
 test "a film stops at its end, and can be played again" {
-  tab = open_film()
+  tab = open_still("/", frame_rate: 4)
+  tab.click("Watch its forty years")
   tab.click(css(".program li:last-child button"))
   expect tab.texts(css(".title-card time")) == ["1928"]
   wait(11s)
@@ -73,7 +69,8 @@ test "a film stops at its end, and can be played again" {
 }
 
 test "moving the comma during a film changes its lives, and moving it back restores them" {
-  tab = open_film()
+  tab = open_still("/", frame_rate: 4)
+  tab.click("Watch its forty years")
   tab.click("Pause")
   tab.press_in(film_slider, "end")
   before = program(tab)
@@ -148,9 +145,8 @@ test "a double click plays any farm's film, with or without a flight, and a late
 }
 
 test "a flight to a film can be called off halfway" {
-  tab = open_still("/")
+  tab = open_still("/", frame_rate: 4)
   tab.set_reduced_motion(false)
-  tab.set_frame_rate(4)
   tab.click("Watch its forty years")
   wait(1500ms)
   tab.press("escape")
@@ -159,9 +155,8 @@ test "a flight to a film can be called off halfway" {
 }
 
 test "a flight that's called off at once doesn't leave half the orchard off the screen" {
-  tab = open_still("/?copy=99000")
+  tab = open_still("/?copy=99000", frame_rate: 4)
   tab.set_reduced_motion(false)
-  tab.set_frame_rate(4)
   tab.click("Watch its forty years")
   tab.press("escape")
   wait(2s)
@@ -170,8 +165,7 @@ test "a flight that's called off at once doesn't leave half the orchard off the 
 
 test "however and whenever a flight is called off, the whole orchard is at most a press away" {
   set_time_limit(240s)
-  tab = open_still(each("/?copy=1", "/?copy=99000"))
-  tab.set_frame_rate(4)
+  tab = open_still(each("/?copy=1", "/?copy=99000"), frame_rate: 4)
   for delay in [0ms, 500ms, 1500ms] {
     for key in ["escape", "0"] {
       tab.set_reduced_motion(false)
@@ -186,7 +180,8 @@ test "however and whenever a flight is called off, the whole orchard is at most 
 }
 
 test "the program scrolls to the scene that's playing" {
-  tab = open_film()
+  tab = open_still("/", frame_rate: 4)
+  tab.click("Watch its forty years")
   tab.press_in(film_slider, "end")
   expect tab.texts(css(".program [aria-current=true] time")) == ["1928"]
   expect tab.bounding_box(css(".program li:last-child")).overlaps(tab.bounding_box(css(".program")))
@@ -203,7 +198,8 @@ test "a one-line card in the program is in line with the rest" {
 }
 
 test "the piano is silent until it's asked for, and the film goes on with it" {
-  tab = open_film()
+  tab = open_still("/", frame_rate: 4)
+  tab.click("Watch its forty years")
   expect tab.attribute("Piano", "aria-pressed") == "false"
   tab.click("Piano")
   wait(4s)
@@ -212,8 +208,7 @@ test "the piano is silent until it's asked for, and the film goes on with it" {
 
 test "the watched farm's own bead leaves its film as it is, and another's plays from the start" {
   set_time_limit(120s)
-  tab = open_still("/?copy=21&view=film")
-  tab.set_frame_rate(4)
+  tab = open_still("/?copy=21&view=film", frame_rate: 4)
   tab.click("Pause")
   tab.click(css(".program button", showing: "1894"))
   wait(1s)

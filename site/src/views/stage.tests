@@ -17,8 +17,7 @@ test "a press on the ringed speck, when it's 8 pixels wide, starts its film" {
 
 test "a double click on the empty sky picks nothing, and + goes by way of the farms to a film" {
   set_time_limit(120s)
-  tab = open_still("/")
-  tab.set_frame_rate(4)
+  tab = open_still("/", frame_rate: 4)
   tab.point_at(canvas(), 5.0, 5.0)
   tab.double_click(canvas())
   expect tab.address() == "/?copy=7&view=orchard"
