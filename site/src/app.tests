@@ -1,7 +1,7 @@
 import test_tabs { BrowserTab, css, open_tab, role, wait }
 import ./driving {
-  canvas, click_farm, color_shown, come_back, copy_title, farm_pixel, heirs, news_line, open_still,
-  pear_count, reading_shown, sentence,
+  aim_at, canvas, click_farm, color_shown, come_back, copy_title, farm_pixel, heirs, hold_comma,
+  news_line, open_still, pear_count, reading_shown, sentence,
 }
 import ./vector { Vector }
 
@@ -14,12 +14,13 @@ test "the heirs follow the comma as it's dragged, before it's let go" {
   expect heirs(tab) == ["Mary Ann Lee", "Rose"]
   tab.hover(css(".comma"))
   tab.pointer_down()
-  tab.point_at("The comma", 185.0, 30.0)
+  aim_at(tab, :after_ann)
   expect sentence(tab) == "Mary Ann, Lee and Rose"
   expect heirs(tab) == ["Mary Ann", "Lee", "Rose"]
-  tab.point_at("The comma", -60.0, -90.0)
+  far_off_the_paper = Vector(-160.0, -120.0)
+  aim_at(tab, :after_mary, off: far_off_the_paper)
   tab.pointer_up()
-  tab.point_at("The comma", 300.0, 30.0)
+  aim_at(tab, :after_lee)
   expect sentence(tab) == "Mary, Ann Lee and Rose"
   expect heirs(tab) == ["Mary", "Ann Lee", "Rose"]
   expect tab.texts(css(".left-out span")) == ["Mary Ann", "Lee", "Mary Ann Lee"]
@@ -28,13 +29,12 @@ test "the heirs follow the comma as it's dragged, before it's let go" {
 test "a drag that's interrupted puts the comma back" {
   set_time_limit(120s)
   tab = open_still("/")
-  tab.finger_down("The comma", 270.0, 30.0)
-  tab.finger_move("The comma", 20.0, 30.0)
+  hold_comma(tab, :after_lee, pointer: :finger)
+  aim_at(tab, :after_mary, pointer: :finger)
   expect sentence(tab) == "Mary, Ann Lee and Rose"
   tab.cancel_touch()
   expect sentence(tab) == "Mary Ann Lee, and Rose"
-  tab.point_at("The comma", 20.0, 30.0)
-  tab.pointer_down()
+  hold_comma(tab, :after_mary)
   tab.press("escape")
   tab.pointer_up()
   expect sentence(tab) == "Mary Ann Lee, and Rose"
@@ -43,8 +43,7 @@ test "a drag that's interrupted puts the comma back" {
 test "a drag that's called off keeps an earlier move, and the arrows stop at each end" {
   set_time_limit(120s)
   tab = open_still("/?moved=7.Ann")
-  tab.point_at("The comma", 20.0, 30.0)
-  tab.pointer_down()
+  hold_comma(tab, :after_mary)
   expect sentence(tab) == "Mary, Ann Lee and Rose"
   tab.press("escape")
   tab.pointer_up()
@@ -221,9 +220,11 @@ test "on a phone the page fits, a pinch zooms, and a film comes into view" {
   tab = open_still("/")
   tab.resize(360, 740)
   expect not tab.overflows_horizontally(css("html"))
-  tab.finger_down(canvas(), 160.0, 150.0)
-  tab.finger_down(canvas(), 200.0, 150.0, finger: 2)
-  tab.finger_move(canvas(), 320.0, 150.0, finger: 2)
+  thumb = Vector(160.0, 150.0)
+  (gap, wider_gap) = (40.0, 160.0)
+  tab.finger_down(canvas(), thumb.x, thumb.y)
+  tab.finger_down(canvas(), thumb.x + gap, thumb.y, finger: 2)
+  tab.finger_move(canvas(), thumb.x + wider_gap, thumb.y, finger: 2)
   tab.cancel_touch()
   expect tab.is_enabled("Zoom out") and copy_title(tab) == "Copy No. 7"
   tab.click("Watch one")

@@ -2,6 +2,7 @@
 import test_tabs { BrowserTab, TestColor, css, open_blank_tab, wait }
 import ./orchard/camera { Camera }
 import ./orchard/planting
+import ./rules/will { Comma }
 import ./vector { Vector }
 
 pub const guest_field = "Whom Rose took in"
@@ -56,6 +57,34 @@ pub fn guest_counts(tab: BrowserTab) -> List<Text> { tab.texts(css("[role=option
 fn only_text(tab: BrowserTab, selector: Str) -> Text {
   [text] = tab.texts(css(selector)) else panic("the page shows just one {selector}")
   text
+}
+
+// Where one of the comma's places is, from the sentence's corner.
+pub fn comma_spot(tab: BrowserTab, place: Comma) -> Vector {
+  line = tab.bounding_box("The comma")
+  gap = tab.bounding_box(css("#place-{place.name}"))
+  Vector(gap.x + gap.width / 2.0 - line.x, line.height / 2.0)
+}
+
+// Goes down on the sentence at this place, and stays down.
+pub fn hold_comma(tab: BrowserTab, place: Comma, pointer: Pointer = :mouse) {
+  spot = comma_spot(tab, place)
+  match pointer {
+    :mouse => {
+      tab.point_at("The comma", spot.x, spot.y)
+      tab.pointer_down()
+    }
+    :finger => tab.finger_down("The comma", spot.x, spot.y)
+  }
+}
+
+// Moves the pointer to this place, or to a spot that's `off` it by so many pixels.
+pub fn aim_at(tab: BrowserTab, place: Comma, pointer: Pointer = :mouse, off: Vector = Vector {}) {
+  spot = comma_spot(tab, place) + off
+  match pointer {
+    :mouse => tab.point_at("The comma", spot.x, spot.y)
+    :finger => tab.finger_move("The comma", spot.x, spot.y)
+  }
 }
 
 pub fn frame(tab: BrowserTab) -> Vector {

@@ -173,7 +173,7 @@ test "a key counts at once, even after a second half that was stopped" {
   tab = open_still("/")
   tab.click("Watch its forty years")
   tab.pointer_down()
-  tab.point_at(css("html"), 100.0, 50.0)
+  tab.point_at(css("h1"), 0.0, 0.0)
   tab.press_in("See the whole orchard", "enter")
   expect tab.address() == "/?copy=7&view=orchard"
 }
@@ -266,10 +266,12 @@ test "a drag that begins just after a farm is picked moves the orchard, and play
   tab = open_still("/", frame_rate: 2)
   show_farms(tab)
   before = tab.color_at(canvas(), 300.0, 300.0)
-  press_at(tab, Vector(900.0, 400.0), :mouse)
+  on_a_farm = Vector(900.0, 400.0)
+  press_at(tab, on_a_farm, :mouse)
   picked = tab.address()
   tab.pointer_down()
-  tab.point_at(canvas(), 900.0, 600.0)
+  far_away = on_a_farm + Vector(300.0, 200.0)
+  tab.point_at(css("html"), far_away.x, far_away.y)
   tab.pointer_up()
   expect tab.address() == picked and picked != "/?copy=1&view=orchard"
   expect tab.color_at(canvas(), 300.0, 300.0) != before

@@ -1,6 +1,7 @@
 import test_tabs { BrowserTab, css, open_tab, role, wait }
 import ../driving {
-  come_back, copy_title, news_line, open_still, pear_count, reading_counts, sentence,
+  Pointer, aim_at, come_back, copy_title, hold_comma, news_line, open_still, pear_count,
+  reading_counts, sentence,
 }
 import ../rules/will { Comma }
 
@@ -136,23 +137,16 @@ test "no animation changes what's remembered, at an address or when I come back"
   }
 }
 
-type Ending = escape | interruption | release
-
-// Takes hold of the comma, or drags it on, at one of its places.
-fn hold(tab: BrowserTab, place: Comma, is_touch: Bool, is_held: Bool) {
-  x = [110.0, 205.0, 290.0][Int(place)]
-  match (is_touch, is_held) {
-    (true, false) => tab.finger_down("The comma", x, 30.0)
-    (true, true) => tab.finger_move("The comma", x, 30.0)
-    (false, _) => tab.point_at("The comma", x, 30.0)
-  }
-
-  if not is_touch and not is_held { tab.pointer_down() }
+// Only a touch can be interrupted.
+table Ending   | pointer: Pointer {
+  escape       | :mouse
+  interruption | :finger
+  release      | :mouse
 }
 
-// Only a touch can be interrupted.
-fn drag(tab: BrowserTab, path: [Comma], ending: Ending) {
-  for turn, place in path { hold(tab, place, ending == :interruption, turn > 0) }
+fn begin_drag(tab: BrowserTab, from: Comma, to: Comma, pointer: Pointer) {
+  hold_comma(tab, from, pointer: pointer)
+  aim_at(tab, to, pointer: pointer)
 }
 
 fn end_drag(tab: BrowserTab, ending: Ending) {
@@ -170,9 +164,9 @@ test "at a friend's address, a drag replaces my commas only if it's let go somew
   )
   tab = after_one_move()
   tab.visit("/?copy=26&moved=26.Mary")
-  drag(tab, [:after_mary, :after_ann], ending)
+  begin_drag(tab, :after_mary, :after_ann, ending.pointer)
   expect pear_count(tab) == "44,805"
-  hold(tab, last, ending == :interruption, true)
+  aim_at(tab, last, pointer: ending.pointer)
   end_drag(tab, ending)
   expect pear_count(tab) == shown
   expect pear_count(come_back(tab)) == remembered
@@ -190,16 +184,16 @@ test "however a drag goes, what's remembered changes only as it's let go somewhe
   ending = each(Ending.escape, :interruption, :release)
   tab = open_still("/?copy=1&moved=1.Lee")
   for from in Comma.all {
-    for path in Comma.all.flat_map(first => Comma.all.map(last => [first, last])) {
+    for (first, last) in Comma.all.flat_map(one => Comma.all.map(other => (one, other))) {
       while place_shown(tab) != from {
         tab.press_in("The comma", if Int(place_shown(tab)) < Int(from) { "right" } else { "left" })
       }
 
       tab.store(:local, storage_key, mine)
-      drag(tab, path, ending)
-      expect place_shown(tab) == path[1] and tab.stored(:local, storage_key) == mine
+      begin_drag(tab, first, last, ending.pointer)
+      expect place_shown(tab) == last and tab.stored(:local, storage_key) == mine
       end_drag(tab, ending)
-      left = if ending == :release { path[1] } else { from }
+      left = if ending == :release { last } else { from }
       as_left = if left == :after_lee { none } else { some("1.{left.follows}") }
       expect place_shown(tab) == left
       expect tab.stored(:local, storage_key) == if left == from { some(mine) } else { as_left }
@@ -224,7 +218,7 @@ test "during a drag, a key is part of it, another copy calls it off, and Put bac
   )
   tab = open_still("/?copy=21&moved=26.Mary")
   tab.store(:local, storage_key, mine)
-  drag(tab, [:after_lee, :after_ann], ending)
+  begin_drag(tab, :after_lee, :after_ann, ending.pointer)
   tab.press_in(control, key)
   tab.focus("The comma")
   end_drag(tab, ending)

@@ -1,6 +1,6 @@
 // A film keeps its place in the story when its comma moves.
 import test_tabs { BrowserTab, css, wait }
-import ../driving { film_slider, open_still }
+import ../driving { aim_at, film_slider, hold_comma, open_still }
 import ../film/cards
 import ../rules/fate { fate_of }
 import ../rules/will { Comma }
@@ -134,10 +134,9 @@ test "a drag keeps to the first part too, until the film plays on or I seek" {
   tab.click("Pause")
   playing = css(".program [aria-current=true]")
   tab.click(css(".program button", showing: "gives Lee a room"))
-  tab.point_at("The comma", 185.0, 30.0)
-  tab.pointer_down()
+  hold_comma(tab, :after_ann)
   expect card_begins(tab, "A man comes to tune the piano")
-  tab.point_at("The comma", 20.0, 30.0)
+  aim_at(tab, :after_mary)
   tab.pointer_up()
   expect card_begins(tab, "Mary gives Mary Ann Lee a room")
 

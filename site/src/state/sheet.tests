@@ -1,7 +1,7 @@
 // How the sheet gets on with the orchard and the film that are under it.
 import test_tabs { BrowserTab, css, wait }
 import ../driving {
-  canvas, film_slider, guest_field, open_sheet, open_still, program, reading_shown,
+  canvas, film_slider, guest_field, hold_comma, open_sheet, open_still, program, reading_shown,
 }
 import ../film/reel
 
@@ -151,8 +151,7 @@ test "one Escape does one thing: it closes the search's list, calls off a drag o
   tab.type(guest_field, "Lee")
   tab.press("escape")
   expect shows_sheet(tab)
-  tab.point_at("The comma", 20.0, 30.0)
-  tab.pointer_down()
+  hold_comma(tab, :after_mary)
   tab.press("escape")
   tab.pointer_up()
   expect shows_sheet(tab) and not tab.is_visible(css(".put-back"))
