@@ -7,6 +7,7 @@ import ./vector { Vector }
 
 pub const guest_field = "Whom Rose took in"
 pub const film_slider = "The forty years"
+pub const remembered_key = "and-rose.moved"
 
 pub fn canvas() -> Text { css(".stage > canvas") }
 
@@ -29,6 +30,13 @@ pub fn open_still(address: Str, device: Device = Device {}, frame_rate: Int? = n
 pub fn come_back(tab: BrowserTab) -> BrowserTab {
   tab.close()
   open_still("/")
+}
+
+// A tab that has come back after No. 7's comma was moved to after Ann.
+pub fn after_one_move() -> BrowserTab {
+  tab = open_still("/")
+  tab.press_in("The comma", "left")
+  come_back(tab)
 }
 
 pub fn open_sheet(address: Str) -> BrowserTab {

@@ -1,6 +1,8 @@
 import test_tabs { BrowserTab, css, open_blank_tab, wait }
 import ../clerks
-import ../driving { choice_counts, click_farm, film_slider, news_line, open_still, reading_shown }
+import ../driving {
+  choice_counts, click_farm, film_slider, news_line, open_still, reading_shown, remembered_key,
+}
 import ../rules/commas { Move }
 import ../rules/will { Comma }
 
@@ -119,7 +121,7 @@ test "every address that the page writes shows the same lives, whatever its read
   sender = open_still("/")
   reader = open_blank_tab(browser: "a friend’s")
   reader.set_reduced_motion(true)
-  reader.store(:local, "and-rose.moved", "1.Ann")
+  reader.store(:local, remembered_key, "1.Ann")
   reader.visit("/")
   expect reader.is_visible("Put back 1 comma")
   if each(false, true) { sender.press_in("The comma", "home") }

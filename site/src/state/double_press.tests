@@ -1,7 +1,8 @@
 // The second half of a double press never acts on what has taken the first one's place.
 import test_tabs { BrowserTab, css, wait }
 import ../driving {
-  Device, Pointer, canvas, come_back, film_slider, guest_field, open_still, pear_count,
+  Device, Pointer, canvas, come_back, farm_pixel, film_slider, guest_field, open_sheet, open_still,
+  pear_count,
 }
 import ../vector { Vector }
 
@@ -285,4 +286,40 @@ test "a double click on a film's picture pauses it once, and a later one plays i
   wait(2s)
   tab.double_click(canvas())
   expect tab.is_visible("Pause")
+}
+
+test "a double click on a card leaves its film playing" {
+  tab = open_sheet("/")
+  tab.double_click(css(".lives button", showing: "The will is read"))
+  expect tab.is_visible("Pause")
+}
+
+fn double_click_farm(tab: BrowserTab, id: Int) {
+  pixel = farm_pixel(tab, id)
+  tab.point_at(canvas(), pixel.x, pixel.y)
+  tab.double_click(canvas())
+}
+
+test "a double click on the chosen farm plays its film, even with reduced motion" {
+  tab = open_still("/")
+  double_click_farm(tab, 6)
+  expect tab.is_visible("Pause")
+}
+
+test "a double click plays any farm's film, with or without a flight, and a later click pauses it" {
+  set_time_limit(120s)
+  tab = open_still("/")
+  for is_reduced in [true, false] {
+    for id in [6, 20] {
+      tab.visit("/")
+      tab.set_frame_rate(2)
+      wait(4s)
+      tab.set_reduced_motion(is_reduced)
+      double_click_farm(tab, id)
+      wait(4s)
+      expect tab.address() == "/?copy={id + 1}&view=film" and tab.is_visible("Pause")
+      tab.click(canvas())
+      expect tab.is_visible("Play")
+    }
+  }
 }

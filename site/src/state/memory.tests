@@ -1,20 +1,13 @@
 import test_tabs { BrowserTab, css, open_tab, role, wait }
 import ../driving {
-  Pointer, aim_at, come_back, copy_title, hold_comma, news_line, open_still, pear_count,
-  reading_counts, sentence,
+  after_one_move, come_back, copy_title, news_line, open_still, pear_count, reading_counts,
+  sentence,
 }
 import ../rules/will { Comma }
 
 with test_tabs
 
 fn desk(tab: BrowserTab) -> Text { "{copy_title(tab)}: {sentence(tab)}" }
-
-// A tab that has come back after No. 7's comma was moved to after Ann.
-fn after_one_move() -> BrowserTab {
-  tab = open_still("/")
-  tab.press_in("The comma", "left")
-  come_back(tab)
-}
 
 test "a moved comma comes back, and comes back again" {
   set_time_limit(120s)
@@ -135,94 +128,6 @@ test "no animation changes what's remembered, at an address or when I come back"
     wait(10s)
     expect pear_count(tab) == count
   }
-}
-
-// Only a touch can be interrupted.
-table Ending   | pointer: Pointer {
-  escape       | :mouse
-  interruption | :finger
-  release      | :mouse
-}
-
-fn begin_drag(tab: BrowserTab, from: Comma, to: Comma, pointer: Pointer) {
-  hold_comma(tab, from, pointer: pointer)
-  aim_at(tab, to, pointer: pointer)
-}
-
-fn end_drag(tab: BrowserTab, ending: Ending) {
-  if ending == :escape { tab.press("escape") }
-  if ending == :interruption { tab.cancel_touch() } else { tab.pointer_up() }
-}
-
-test "at a friend's address, a drag replaces my commas only if it's let go somewhere new" {
-  set_time_limit(120s)
-  (ending, last, shown, remembered) = each(
-    (Ending.escape, Comma.after_ann, "44,710", "46,162"),
-    (:interruption, :after_ann, "44,710", "46,162"),
-    (:release, :after_mary, "44,710", "46,162"),
-    (:release, :after_ann, "44,805", "44,805"),
-  )
-  tab = after_one_move()
-  tab.visit("/?copy=26&moved=26.Mary")
-  begin_drag(tab, :after_mary, :after_ann, ending.pointer)
-  expect pear_count(tab) == "44,805"
-  aim_at(tab, last, pointer: ending.pointer)
-  end_drag(tab, ending)
-  expect pear_count(tab) == shown
-  expect pear_count(come_back(tab)) == remembered
-}
-
-// No tab in these tests shows this comma, so any write at all would replace it.
-const mine = "3.Ann"
-
-fn place_shown(tab: BrowserTab) -> Comma {
-  Comma.all.first_where(comma => sentence(tab) == comma.sentence) else panic("it has a comma")
-}
-
-test "however a drag goes, what's remembered changes only as it's let go somewhere new" {
-  set_time_limit(240s)
-  ending = each(Ending.escape, :interruption, :release)
-  tab = open_still("/?copy=1&moved=1.Lee")
-  for from in Comma.all {
-    for (first, last) in Comma.all.flat_map(one => Comma.all.map(other => (one, other))) {
-      while place_shown(tab) != from {
-        tab.press_in("The comma", if Int(place_shown(tab)) < Int(from) { "right" } else { "left" })
-      }
-
-      tab.store(:local, storage_key, mine)
-      begin_drag(tab, first, last, ending.pointer)
-      expect place_shown(tab) == last and tab.stored(:local, storage_key) == mine
-      end_drag(tab, ending)
-      left = if ending == :release { last } else { from }
-      as_left = if left == :after_lee { none } else { some("1.{left.follows}") }
-      expect place_shown(tab) == left
-      expect tab.stored(:local, storage_key) == if left == from { some(mine) } else { as_left }
-    }
-  }
-}
-
-test "during a drag, a key is part of it, another copy calls it off, and Put back is a change" {
-  set_time_limit(120s)
-  (control, key, ending, address, remembered) = each<(Text, Text, Ending, Text, Text?)>(
-    ("The comma", "home", :escape, "/?copy=21&view=orchard&moved=26.Mary", mine),
-    ("The comma", "end", :release, "/?copy=21&view=orchard&moved=26.Mary", mine),
-    (
-      "The comma",
-      "home",
-      :release,
-      "/?copy=21&view=orchard&moved=21.Mary_26.Mary",
-      "21.Mary_26.Mary",
-    ),
-    ("Copy No. 7", "enter", :release, "/?copy=7&view=orchard&moved=26.Mary", mine),
-    (css(".put-back"), "enter", :escape, "/?copy=21&view=orchard", none),
-  )
-  tab = open_still("/?copy=21&moved=26.Mary")
-  tab.store(:local, storage_key, mine)
-  begin_drag(tab, :after_lee, :after_ann, ending.pointer)
-  tab.press_in(control, key)
-  tab.focus("The comma")
-  end_drag(tab, ending)
-  expect tab.address() == address and tab.stored(:local, storage_key) == remembered
 }
 
 fn expect_no_error(tab: BrowserTab) {

@@ -1,26 +1,34 @@
-// A name that's typed and not picked is heeded once the field is left.
+// The search for Rose's guests: whom it offers, and what leaving its field does.
 import test_tabs { BrowserTab, css, role }
+import ../clerks
 import ../driving {
   canvas, choice_counts, click_farm, farm_pixel, farms_found, guest_counts, guest_field,
-  guests_offered, open_still,
+  guests_offered, open_sheet, open_still, pear_count,
 }
+import ../rules/commas { Move }
+import ../slow_counts { films_where, saves_the_tree }
 
 with test_tabs
 
-// What the field says, and how many farms are counted.
-fn asked(tab: BrowserTab) -> (Text, Text) { (tab.value(guest_field), farms_found(tab)) }
-
-test "Tab picks the guest whose name is typed, or empties the field if it's nobody's" {
+test "a search finds whom Rose takes in, and editing it lets the guest go" {
   set_time_limit(120s)
   tab = open_still("/")
-  for nobody in ["postman", "?"] {
-    tab.type(guest_field, "Lee")
-    tab.press("tab")
-    expect asked(tab) == ("Lee", "9,437")
-    tab.type(guest_field, nobody)
-    tab.press("tab")
-    expect asked(tab) == ("", "100,000")
-  }
+  tab.type(guest_field, " LEE")
+  expect guests_offered(tab) == ["Lee", "Ann Lee", "Mary Ann Lee"]
+  lees = films_where(clerks.as_copied().commas, film => film.has(:rose_takes_in(:lee)))
+  expect guest_counts(tab)[0] == lees
+  tab.press("enter")
+  expect tab.value(guest_field) == "Lee" and farms_found(tab) == lees
+  tab.type(guest_field, "the bishop")
+  expect tab.count(role(:option)) == 0 and farms_found(tab) == "100,000"
+}
+
+test "a search for “the soldier” finds him, and so does one that's typed as the field suggests" {
+  tab = open_still("/")
+  tab.type(guest_field, "the soldier")
+  expect guests_offered(tab) == ["a soldier"]
+  tab.type(guest_field, "A foundling?")
+  expect guests_offered(tab) == ["a foundling"]
 }
 
 test "the search offers a guest with the apostrophe left out, or the article last" {
@@ -39,6 +47,43 @@ test "the search offers a guest with the apostrophe left out, or the article las
 
   tab.type(guest_field, "Mary An")
   expect guests_offered(tab) == ["Mary Ann", "Mary Ann Lee"]
+}
+
+test "the number beside each guest heeds the filters and a moved comma, and is what picking gives" {
+  set_time_limit(120s)
+  tab = open_still("/?moved=7.Ann")
+  tab.click("The pear tree survived")
+  tab.click("The great scheme paid")
+  tab.type(guest_field, "lee")
+  all = clerks.as_copied().commas_after([Move { id: 6, to: :after_ann }])
+  counts = [people.Person.lee, :ann_lee, :mary_ann_lee].map(
+    guest => films_where(
+      all,
+      film => saves_the_tree(film) and film.has(:success) and film.has(:rose_takes_in(guest)),
+    )
+  )
+  expect guest_counts(tab) == counts
+  tab.click(css(".guest > span", text: "Ann Lee"))
+  expect farms_found(tab) == counts[1]
+
+  // The other numbers heed the guest in turn.
+  expect pear_count(tab) == counts[1]
+}
+
+// What the field says, and how many farms are counted.
+fn asked(tab: BrowserTab) -> (Text, Text) { (tab.value(guest_field), farms_found(tab)) }
+
+test "Tab picks the guest whose name is typed, or empties the field if it's nobody's" {
+  set_time_limit(120s)
+  tab = open_still("/")
+  for nobody in ["postman", "?"] {
+    tab.type(guest_field, "Lee")
+    tab.press("tab")
+    expect asked(tab) == ("Lee", "9,437")
+    tab.type(guest_field, nobody)
+    tab.press("tab")
+    expect asked(tab) == ("", "100,000")
+  }
 }
 
 test "one press of Watch one heeds the name that's typed" {
@@ -228,5 +273,17 @@ test "leaving the field moves no control, in a window of any shape" {
     before = tab.bounding_boxes(controls)
     tab.press("tab")
     expect asked(tab) == ("Lee", "0") and tab.bounding_boxes(controls) == before
+  }
+}
+
+test "leaving the search field moves none of the sheet's buttons, so the press isn't lost" {
+  set_time_limit(240s)
+  tab = open_sheet("/?copy=1")
+  for width in [280, 390, 700, 993, 1280] {
+    tab.resize(width, 1800)
+    tab.type(guest_field, "Lee")
+    before = tab.bounding_boxes(css(".lives button"))
+    tab.press("tab")
+    expect tab.count(css(".lit p")) == 2 and tab.bounding_boxes(css(".lives button")) == before
   }
 }

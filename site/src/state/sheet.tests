@@ -129,12 +129,6 @@ test "Enter on any card of the present life, shared or not, plays a paused film 
   }
 }
 
-test "a double click on a card leaves its film playing" {
-  tab = open_sheet("/")
-  tab.double_click(css(".lives button", showing: "The will is read"))
-  expect tab.is_visible("Pause")
-}
-
 test "a card is still the first thing shown after the flight to its farm" {
   set_time_limit(120s)
   tab = open_sheet("/")

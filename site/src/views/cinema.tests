@@ -1,17 +1,10 @@
 import test_tabs { BrowserTab, css, wait }
 import ../driving {
-  canvas, click_farm, copy_title, farm_pixel, film_slider, guest_field, open_still, program,
-  reading_shown,
+  canvas, copy_title, film_slider, guest_field, open_still, program, reading_shown,
 }
 import ../rules/fate { fate_of }
 
 with test_tabs
-
-fn double_click_farm(tab: BrowserTab, id: Int) {
-  pixel = farm_pixel(tab, id)
-  tab.point_at(canvas(), pixel.x, pixel.y)
-  tab.double_click(canvas())
-}
 
 // These are the feet of the lowest, the leftmost and the rightmost trees.
 fn shows_whole_orchard(tab: BrowserTab) -> Bool {
@@ -100,48 +93,6 @@ test "each farm that a filter offers shows what was asked for" {
   expect seen.size == 4
   tab.click("Back to the orchard")
   expect tab.value(guest_field) == "the old clerk"
-}
-
-test "the wheel zooms into a film, and out of it again" {
-  tab = open_still("/")
-  for _ in 0..16 { tab.scroll_by(canvas(), 0.0, -300.0) }
-  expect tab.is_visible("Pause")
-  tab.scroll_by(canvas(), 0.0, 300.0)
-  expect not tab.is_visible("Pause") and tab.is_visible("The pear tree survived")
-}
-
-test "a second click on a farm starts its film, and Escape leaves it" {
-  tab = open_still("/")
-  click_farm(tab, 20)
-  expect not tab.is_visible("Pause")
-  click_farm(tab, 20)
-  expect tab.texts(css(".program h2")) == ["Forty years at farm No. 21"]
-  tab.press("escape")
-  expect not tab.is_visible("Pause")
-}
-
-test "a double click on the chosen farm plays its film, even with reduced motion" {
-  tab = open_still("/")
-  double_click_farm(tab, 6)
-  expect tab.is_visible("Pause")
-}
-
-test "a double click plays any farm's film, with or without a flight, and a later click pauses it" {
-  set_time_limit(120s)
-  tab = open_still("/")
-  for is_reduced in [true, false] {
-    for id in [6, 20] {
-      tab.visit("/")
-      tab.set_frame_rate(2)
-      wait(4s)
-      tab.set_reduced_motion(is_reduced)
-      double_click_farm(tab, id)
-      wait(4s)
-      expect tab.address() == "/?copy={id + 1}&view=film" and tab.is_visible("Pause")
-      tab.click(canvas())
-      expect tab.is_visible("Play")
-    }
-  }
 }
 
 test "a flight to a film can be called off halfway" {

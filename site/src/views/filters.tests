@@ -1,30 +1,14 @@
-import test_tabs { css, role }
+import test_tabs { css }
 import ../clerks
 import ../driving {
-  choice_counts, farms_found, guest_counts, guest_field, guests_offered, open_still, pear_count,
-  reading_counts, reading_shown, story_counts,
+  choice_counts, farms_found, guest_field, open_still, reading_counts, reading_shown, story_counts,
 }
 import ../rules/commas { Move }
 import ../rules/fate { fate_of }
-import ../rules/story { Scene }
+import ../rules/story
+import ../slow_counts { films_where, houses_a_relative, saves_the_tree }
 
 with test_tabs
-
-// Counts the slow way, by going through the scenes of every film.
-fn films_where(all: [Comma], is_wanted: fn([Scene]) -> Bool) -> Text {
-  var count = 0
-  for id, comma in all {
-    if is_wanted(story.scenes(fate_of(id, comma))) { count += 1 }
-  }
-
-  count.with_commas()
-}
-
-fn saves_the_tree(film: [Scene]) -> Bool { film.any(scene => scene is :pear_saved(_)) }
-
-fn houses_a_relative(film: [Scene]) -> Bool {
-  people.family.any(who => film.has(:room_given(who)) or film.has(:rose_takes_in(who)))
-}
 
 test "each filter's number is the number of films that show it" {
   set_time_limit(120s)
@@ -82,27 +66,6 @@ test "with two filters on, a farm is lit only if it passes both, even after a mo
     == kinds.map(kind => kind == (true, true))
 }
 
-test "a search finds whom Rose takes in, and editing it lets the guest go" {
-  set_time_limit(120s)
-  tab = open_still("/")
-  tab.type(guest_field, " LEE")
-  expect guests_offered(tab) == ["Lee", "Ann Lee", "Mary Ann Lee"]
-  lees = films_where(clerks.as_copied().commas, film => film.has(:rose_takes_in(:lee)))
-  expect guest_counts(tab)[0] == lees
-  tab.press("enter")
-  expect tab.value(guest_field) == "Lee" and farms_found(tab) == lees
-  tab.type(guest_field, "the bishop")
-  expect tab.count(role(:option)) == 0 and farms_found(tab) == "100,000"
-}
-
-test "a search for “the soldier” finds him, and so does one that's typed as the field suggests" {
-  tab = open_still("/")
-  tab.type(guest_field, "the soldier")
-  expect guests_offered(tab) == ["a soldier"]
-  tab.type(guest_field, "A foundling?")
-  expect guests_offered(tab) == ["a foundling"]
-}
-
 test "asking for the impossible says so, and can be cleared" {
   tab = open_still("/")
   tab.type(guest_field, "fiddle")
@@ -112,27 +75,6 @@ test "asking for the impossible says so, and can be cleared" {
   tab.click("Clear filters")
   expect farms_found(tab) == "100,000" and tab.value(guest_field) == ""
   expect not tab.is_checked("Mary Ann, Lee and Rose")
-}
-
-test "the number beside each guest heeds the filters and a moved comma, and is what picking gives" {
-  set_time_limit(120s)
-  tab = open_still("/?moved=7.Ann")
-  tab.click("The pear tree survived")
-  tab.click("The great scheme paid")
-  tab.type(guest_field, "lee")
-  all = clerks.as_copied().commas_after([Move { id: 6, to: :after_ann }])
-  counts = [people.Person.lee, :ann_lee, :mary_ann_lee].map(
-    guest => films_where(
-      all,
-      film => saves_the_tree(film) and film.has(:success) and film.has(:rose_takes_in(guest)),
-    )
-  )
-  expect guest_counts(tab) == counts
-  tab.click(css(".guest > span", text: "Ann Lee"))
-  expect farms_found(tab) == counts[1]
-
-  // The other numbers heed the guest in turn.
-  expect pear_count(tab) == counts[1]
 }
 
 test "a second reading takes the place of the first, and lights as many farms as it said" {

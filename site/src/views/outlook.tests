@@ -83,15 +83,3 @@ test "after a move by keyboard, Tab goes on to the next column's button" {
   expect heirs(tab) == ["Mary", "Ann Lee", "Rose"]
   expect tab.is_focused(move_button(:after_ann))
 }
-
-test "leaving the search field moves none of the sheet's buttons, so the press isn't lost" {
-  set_time_limit(240s)
-  tab = open_sheet("/?copy=1")
-  for width in [280, 390, 700, 993, 1280] {
-    tab.resize(width, 1800)
-    tab.type(guest_field, "Lee")
-    before = tab.bounding_boxes(css(".lives button"))
-    tab.press("tab")
-    expect tab.count(css(".lit p")) == 2 and tab.bounding_boxes(css(".lives button")) == before
-  }
-}
