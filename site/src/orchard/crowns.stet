@@ -1,4 +1,5 @@
-// Scatters farms in the shape of a tree's crown, and keeps any two from touching.
+// Scatters farms in the shape of a tree's crown, and keeps any two from touching. Moving one can
+// change what sent addresses show, so read the warning in planting.stet first.
 import math { tau }
 import ../rules/luck
 import ../vector { Vector }

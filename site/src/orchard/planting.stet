@@ -1,5 +1,9 @@
 // Gives every copy a place, and a source. Twenty-five trees fan out in rows of 1, 3, 5, 7 and 9.
 // Each is grown from the foot of one in the row before, and every fork and twig is a copy.
+//
+// Changing the layout changes every address that's been sent, and everyone's remembered commas.
+// Those hold only copies' numbers, and a copy's number and source come out of the sums here and in
+// crowns.stet, down to their rounding. sent_addresses.tests fails if any of them changes.
 import ../rules/lineage { Lineage }
 import ../rules/luck
 import ../vector { Vector }
@@ -128,24 +132,3 @@ fn split(fork: Vector, leaves: [Leaf]) -> List<List<Leaf>> {
 fn spread(leaves: [Leaf], middle: Vector, axis: Vector) -> F64 {
   leaves.sum(leaf => (leaf.at.dot(axis) - middle.dot(axis)).abs())
 }
-
-// The copy that a press at `point` is for from far away, when hundreds are within a finger's
-// `reach`. It's the lit one with the most descendants, whose comma is the most worth moving.
-pub fn Orchard.pick(self, point: Vector, reach: F64, is_lit: [Bool]) -> Int? {
-  @within(point, reach).max_by(id => (is_lit[id], @descendants[id]))
-}
-
-// The same from close by, where it's the nearest lit one, or failing that the nearest.
-pub fn Orchard.pick_nearest(self, point: Vector, reach: F64, is_lit: [Bool]) -> Int? {
-  @within(point, reach).min_by(id => (not is_lit[id], @plots[id].at.distance_to(point)))
-}
-
-fn Orchard.within(self, point: Vector, reach: F64) -> List<Int> {
-  @ids().filter(id => @plots[id].at.distance_to(point) <= reach)
-}
-
-pub fn Orchard.nearest_to(self, point: Vector) -> Int {
-  @ids().min_by(id => @plots[id].at.distance_to(point)) else panic("an orchard has a first copy")
-}
-
-fn Orchard.ids(self) -> List<Int> { List.filled_by(@plots.size, id => id) }

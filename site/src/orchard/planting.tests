@@ -13,12 +13,3 @@ test "no two farms overlap" {
     }
   }
 }
-
-test "a press picks the farm under it, or from afar the lit one with the most descendants" {
-  orchard = plant()
-  all_lit = List.filled(100_000, true)
-  expect orchard.pick(orchard.plots[77_777].at + Vector(0.3, 0.0), 0.45, all_lit) == 77_777
-  expect orchard.pick(Vector(0.0, -20.0), 30.0, all_lit) == 0
-  expect orchard.pick(Vector(0.0, -20.0), 30.0, List.filled_by(100_000, id => id == 25)) == 25
-  expect orchard.pick(Vector(300.0, 50.0), 10.0, all_lit) is none
-}

@@ -61,3 +61,14 @@ test "a press prefers a lit farm: the nearest, or from afar the one with the mos
     }
   }
 }
+
+test "a press picks the farm under it, or from afar the lit one with the most descendants" {
+  orchard = planting.plant()
+  all_lit = List.filled(100_000, true)
+  expect pick_from_afar(orchard, orchard.plots[77_777].at + Vector(0.3, 0.0), 0.45, all_lit)
+    == 77_777
+  expect pick_from_afar(orchard, Vector(0.0, -20.0), 30.0, all_lit) == 0
+  expect pick_from_afar(orchard, Vector(0.0, -20.0), 30.0, List.filled_by(100_000, id => id == 25))
+    == 25
+  expect pick_from_afar(orchard, Vector(300.0, 50.0), 10.0, all_lit) is none
+}

@@ -3,6 +3,7 @@ import extra/gestures { Motion }
 import ../easing { ease }
 import ../film/reel
 import ../orchard/camera { Camera }
+import ../orchard/pressing
 import ../rules/story
 import ../vector { Vector }
 import ./estate
@@ -84,7 +85,8 @@ pub fn steer(gesture: Motion) {
   if viewpoint.camera.closeness() > doorstep and viewpoint.fly_to.running { return }
   viewpoint.steer(gesture)
   if viewpoint.camera.closeness() > doorstep {
-    watch(estate.orchard.nearest_to(viewpoint.camera.point_under(Vector(gesture.x, gesture.y))))
+    target = viewpoint.camera.point_under(Vector(gesture.x, gesture.y))
+    watch(pressing.nearest_farm(estate.orchard, target))
   }
 }
 
@@ -94,7 +96,7 @@ pub fn zoom_by(factor: F64) {
   from = copy viewpoint.destination
   target = if from.sees(@farm, 0.0) { @farm } else { from.middle }
   to = from.steered(from.to_screen(target), Vector {}, factor)
-  if to.closeness() > doorstep { return watch(estate.orchard.nearest_to(target)) }
+  if to.closeness() > doorstep { return watch(pressing.nearest_farm(estate.orchard, target)) }
   sheet.close()
   @is_watching = false
   viewpoint.fly_to(to, if factor == 0.0 { 1.6 } else { 0.5 })

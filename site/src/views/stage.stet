@@ -51,7 +51,7 @@ fn press(event: KeyEvent) {
   if event.alt or event.ctrl or event.meta { return }
   camera = viewpoint.camera
   if event.key == "Enter" {
-    return screening.turn_to(estate.orchard.nearest_to(camera.middle))
+    return screening.turn_to(pressing.nearest_farm(estate.orchard, camera.middle))
   }
 
   gesture = gestures.key(event, camera.frame.x, camera.frame.y) else return
