@@ -62,7 +62,7 @@ pub fn stroke_branches(
 fn trace_branch(pen: Pen, orchard: Orchard, camera: Camera, id: Int) {
   plot = orchard.plots[id]
   source = orchard.plots[orchard.lineage.sources[id]]
-  if not camera.sees(plot.at, plot.reach - source.reach) { return }
+  if not camera.sees(plot.at, plot.path_length - source.path_length) { return }
   (from, bend, to) =
     (camera.to_screen(source.at), camera.to_screen(plot.bend), camera.to_screen(plot.at))
   pen.move_to(from.x, from.y)

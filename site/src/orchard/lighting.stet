@@ -5,8 +5,8 @@ import ./ripple { Lamp, Ripple }
 // A farm that the filter leaves out is only just visible.
 const unlit = 0.14
 
-// `rarity` is the share of farms that the filter leaves out. `grown` is the reach of the furthest
-// copy that has appeared.
+// `rarity` is the share of farms that the filter leaves out. `grown` is the path length of the
+// furthest copy that has appeared.
 pub data Lighting {
   commas: [Comma],
   passing: [Bool],
@@ -16,9 +16,9 @@ pub data Lighting {
   progress: F64,
 }
 
-pub fn Lighting.lamp(self, id: Int, reach: F64) -> Lamp {
+pub fn Lighting.lamp(self, id: Int, path_length: F64) -> Lamp {
   ripple = @change else return Lamp { comma: @commas[id] }
-  ripple.lamp(@progress, id, reach, @commas[id])
+  ripple.lamp(@progress, id, path_length, @commas[id])
 }
 
 pub fn Lighting.brightness(self, id: Int) -> F64 {

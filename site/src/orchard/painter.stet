@@ -86,9 +86,9 @@ fn Painter.speck_pixels(
   radius = cameos.radius * camera.scale
   var pixels = List.filled(4 * raster.width * raster.height, u8(0))
   for id in ids {
-    reach = @survey.reaches[id]
-    if reach > lighting.grown { continue }
-    lamp = lighting.lamp(id, reach)
+    path_length = @survey.path_lengths[id]
+    if path_length > lighting.grown { continue }
+    lamp = lighting.lamp(id, path_length)
     light = lighting.moonlight(id, @survey.shines[id], radius)
       * (lighting.brightness(id) + 2.5 * lamp.flare)
     at = camera.to_screen(Vector(@survey.xs[id], @survey.ys[id]))
@@ -104,7 +104,7 @@ fn paint_feet(pen: Pen, orchard: Orchard, camera: Camera, lighting: Lighting) {
   for id, plot in orchard.plots[..tree_count] {
     pen.fill_style = night
     ink.disk(pen, camera.to_screen(plot.at), radius + 1.0)
-    tint = tints.of_reading(lighting.lamp(id, plot.reach).comma)
+    tint = tints.of_reading(lighting.lamp(id, plot.path_length).comma)
     pen.fill_style = tint.css(light: lighting.brightness(id))
     ink.disk(pen, camera.to_screen(plot.at), radius)
   }
@@ -123,7 +123,7 @@ fn Painter.paint_cameos(
   for id in ids {
     plot = orchard.plots[id]
     if not camera.sees(plot.at, 2.0 * cameos.radius) { continue }
-    lamp = lighting.lamp(id, plot.reach)
+    lamp = lighting.lamp(id, plot.path_length)
     width = 2.0 * cameos.radius * camera.scale * (1.0 + 0.3 * lamp.flare)
     pen.global_alpha = opacity * lighting.brightness(id)
     @stamps.paint(pen, fate_of(id, lamp.comma), camera.to_screen(plot.at), width, sharpness)

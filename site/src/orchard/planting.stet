@@ -19,8 +19,8 @@ const crown_height = 62.0
 
 pub data Plot {
   at: Vector,
-  bend: Vector,  // The control point of the branch that leads here from the copy's source.
-  reach: F64,    // How far it is from the first copy, along the branches.
+  bend: Vector,      // The control point of the branch that leads here from the copy's source.
+  path_length: F64,  // How far it is from the first copy, along the branches.
   shine: F64,
 }
 
@@ -30,7 +30,7 @@ pub data Orchard { lineage: Lineage, plots: List<Plot>, descendants: List<Int> =
 // The first copies are the trees' feet, and the next are the tops of their trunks, in the same
 // order.
 pub fn plant() -> Orchard {
-  first = Plot { at: Vector {}, bend: Vector(0.0, 1.0), reach: 0.0, shine: 1.0 }
+  first = Plot { at: Vector {}, bend: Vector(0.0, 1.0), path_length: 0.0, shine: 1.0 }
   var orchard = Orchard { lineage: Lineage(), plots: [first] }
   forks = orchard.plant_feet().map(foot => orchard.add_trunk(foot))
 
@@ -47,8 +47,8 @@ pub fn plant() -> Orchard {
 }
 
 fn Orchard.add(edit self, source: Int, leaf: Leaf, bend: Vector) -> Int {
-  reach = @plots[source].reach + @plots[source].at.distance_to(leaf.at)
-  @plots.push(Plot { at: leaf.at, bend, reach, shine: leaf.shine })
+  path_length = @plots[source].path_length + @plots[source].at.distance_to(leaf.at)
+  @plots.push(Plot { at: leaf.at, bend, path_length, shine: leaf.shine })
   @lineage.add_copy_of(source)
 }
 

@@ -9,7 +9,7 @@ pub data Survey {
   xs: List<F64>,
   ys: List<F64>,
   spans: List<F64>,
-  reaches: List<F64>,
+  path_lengths: List<F64>,
   shines: List<F64>,
 }
 
@@ -20,9 +20,9 @@ pub fn Survey.new(orchard: Orchard) -> Survey {
     ys: plots.map(plot => plot.at.y),
     spans: List.filled_by(
       plots.size,
-      id => 1.0 + plots[id].reach - plots[orchard.lineage.sources[id]].reach,
+      id => 1.0 + plots[id].path_length - plots[orchard.lineage.sources[id]].path_length,
     ),
-    reaches: plots.map(plot => plot.reach),
+    path_lengths: plots.map(plot => plot.path_length),
     shines: plots.map(plot => plot.shine),
   }
 }

@@ -2,11 +2,11 @@
 import ./estate
 import ./motion
 
-// A copy has appeared if its reach is within this.
+// A copy has appeared if its path length is within this.
 pub var grown = 0.0
 
 task grow {
-  furthest =
-    estate.orchard.plots.map(plot => plot.reach).max() else panic("an orchard has a first copy")
+  furthest = estate.orchard.plots.map(plot => plot.path_length).max()
+    else panic("an orchard has a first copy")
   await motion.over(3.5, share => @grown = share * furthest)
 }
