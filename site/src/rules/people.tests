@@ -29,6 +29,9 @@ test "someone whom Rose never takes in isn't found" {
 // On the way to "Ann", "An" isn't an article.
 expect guests_matching("An") == [:mary_ann, :ann_lee, :mary_ann_lee]
 
+// With no other word to go by, "the" finds those who have it.
+expect guests_matching("the") == [:mary, :clerk]
+
 // Each run of words from a guest's name and description.
 fn phrases(guest: Person) -> List<Text> {
   words = "{guest.called} {guest.about}".words().list().map(word => "{word}")

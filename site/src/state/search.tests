@@ -49,6 +49,16 @@ test "the search offers a guest with the apostrophe left out, or the article las
   expect guests_offered(tab) == ["Mary Ann", "Mary Ann Lee"]
 }
 
+test "a last “the” is dropped, and a last “an” is half a name only if that finds someone" {
+  tab = open_still("/")
+  tab.type(guest_field, "Lee, the")
+  expect guests_offered(tab) == ["Lee", "Ann Lee", "Mary Ann Lee"]
+  tab.type(guest_field, "Lee, an")
+  expect guests_offered(tab) == ["Ann Lee", "Mary Ann Lee"]
+  tab.type(guest_field, "soldier, an")
+  expect guests_offered(tab) == ["a soldier"]
+}
+
 test "the number beside each guest heeds the filters and a moved comma, and is what picking gives" {
   set_time_limit(120s)
   tab = open_still("/?moved=7.Ann")
