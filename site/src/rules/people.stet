@@ -1,5 +1,3 @@
-import unicode
-
 // Everyone who has a part in the films. The first six are the family, and the rest come up the
 // lane.
 pub table Person | called: Str       | is_family: Bool | about: Str {
@@ -27,44 +25,8 @@ pub fn roll_call(people: [Person]) -> Text { people.map(person => person.called)
 
 expect roll_call([:mary, :ann_lee, :rose]) == "Mary and Ann Lee and Rose"
 
-// Everyone whom the search offers.
+// Everyone whom Rose might take in, in the order that the search offers them. A name comes before
+// any longer one that contains it, so that typing "Lee" and pressing Enter means Lee.
 pub const guests: List<Person> = [
   :mary, :lee, :mary_ann, :ann_lee, :mary_ann_lee, :foundling, :soldier, :lacemaker, :clerk,
 ]
-
-// Those whom Rose might take in, found by name or by description. A name comes before any longer
-// one that contains it, so that typing "Lee" and pressing Enter means Lee.
-pub fn guests_matching(typed: Str) -> List<Person> {
-  words = words_in(typed)
-  found =
-    guests.filter(guest => words.all(word => word is "a" | "an" | "the" or guest.answers_to(word)))
-
-  // A last article may be a name that's half typed, as in "Mary An", or "the" for the old clerk.
-  last = words.last() else return found
-  if last == "the" and words.size > 1 { return found }
-  narrowed = found.filter(guest => guest.answers_to(last))
-  if narrowed.is_empty() { found } else { narrowed }
-}
-
-// The first guest whom the words match. Punctuation alone lists everyone, but means nobody.
-pub fn guest_meant(typed: Str) -> Person? {
-  if words_in(typed).is_empty() { none } else { guests_matching(typed).first() }
-}
-
-// With its punctuation closed up, "Rose’s" has "rose", "s" and "roses" in it.
-fn Person.answers_to(self, word: Str) -> Bool {
-  "{@called} {@about}".words().list().any(own => words_in(own).join("").contains(word))
-}
-
-// Punctuation parts words as a space does.
-fn words_in(text: Str) -> List<Text> {
-  var plain = ""
-  for char in text.lower_ascii().chars {
-    plain.push_char(if unicode.is_word_char(char) { char } else { ' ' })
-  }
-
-  plain.words().list().map(word => "{word}")
-}
-
-expect guests.all(guest => guests_matching(guest.called).first() == guest)
-expect guests_matching("The clerk") == [:clerk] and guests_matching("") == guests

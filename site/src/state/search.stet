@@ -1,5 +1,6 @@
 // The filter, and the farms that pass it.
 import ../rules/census { Filter, Wish }
+import ../rules/guest_search
 import ../rules/people { Person }
 import ./estate
 
@@ -39,7 +40,7 @@ pub fn pick_guest(guest: Person) {
 pub fn settle_guest() {
   if @guest_at_arrows is some(guest) { return pick_guest(guest) }
   if @filter.wishes.any(wish => wish is :rose_took_in(_)) { return }
-  if people.guest_meant(@guest_words) is some(guest) {
+  if guest_search.guest_meant(@guest_words) is some(guest) {
     pick_guest(guest)
   } else {
     @guest_words = ""

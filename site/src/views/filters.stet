@@ -2,6 +2,7 @@
 import icons { Icon }
 import widgets/combobox
 import ../rules/census { Wish }
+import ../rules/guest_search
 import ../rules/people
 import ../rules/will { Comma }
 import ../state/estate
@@ -79,7 +80,7 @@ view Choice(wish: Wish, label: Str) {
 // This is a Combobox put together from its pieces, since a whole one doesn't say where its arrows
 // are.
 view GuestSearch() {
-  live offered = people.guests_matching(search.guest_words)
+  live offered = guest_search.guests_matching(search.guest_words)
   live list = combobox.choices(@offered, mode: :auto_highlight, on.pick: search.pick_guest(value))
 
   fn press(event: KeyEvent) {
