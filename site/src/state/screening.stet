@@ -61,11 +61,20 @@ pub fn play_from(part: story.Part) {
 
 pub fn leave() {
   if not @is_watching { return }
-  sheet.close()
-  @is_watching = false
+  end_film()
   close_up = Camera.close_up(viewpoint.camera.frame, @farm)
   zoom = min(lane, viewpoint.camera.closeness())
   viewpoint.fly_to(close_up.steered(close_up.frame / 2.0, Vector {}, zoom), 0.8)
+}
+
+pub fn show_whole_orchard() {
+  end_film()
+  viewpoint.fly_to(Camera.overview(viewpoint.camera.frame), 1.6)
+}
+
+fn end_film() {
+  sheet.close()
+  @is_watching = false
 }
 
 // Puts another copy on the desk. During a film, that means going to its farm.
@@ -90,16 +99,14 @@ pub fn steer(gesture: Motion) {
   }
 }
 
-// Zooms about the chosen farm if it's in view, and otherwise about the middle of the frame. Quick
-// presses add up, since each starts from where the last was going.
+// Zooms the orchard about the chosen farm if it's in view, and otherwise about the middle of the
+// frame. Quick presses add up, since each starts from where the last was going.
 pub fn zoom_by(factor: F64) {
   from = copy viewpoint.destination
   target = if from.sees(@farm, 0.0) { @farm } else { from.middle }
   to = from.steered(from.to_screen(target), Vector {}, factor)
   if to.closeness() > doorstep { return watch(pressing.nearest_farm(estate.orchard, target)) }
-  sheet.close()
-  @is_watching = false
-  viewpoint.fly_to(to, if factor == 0.0 { 1.6 } else { 0.5 })
+  viewpoint.fly_to(to, 0.5)
 }
 
 pub fn seek(to: Int) {

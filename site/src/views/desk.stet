@@ -39,7 +39,7 @@ pub view Desk() {
           data-job={if screening.is_watching { "leave" } else { "watch" }}
           on.click={
             if screening.is_watching {
-              screening.zoom_by(0.0)
+              screening.show_whole_orchard()
             } else {
               screening.watch(estate.chosen)
             }

@@ -68,6 +68,11 @@ fn turn_wheel(event: PointerEvent) {
   screening.steer(gestures.Motion { ..gesture, scale: doubled(gesture.scale) })
 }
 
+// Stet's zoom buttons send a factor of 0 for “Show all”.
+fn press_zoom_button(factor: F64) {
+  if factor == 0.0 { screening.show_whole_orchard() } else { screening.zoom_by(doubled(factor)) }
+}
+
 pub view Stage() {
   <section id="stage" class="stage" class.covered={sheet.is_open} aria-label="The orchard">
     <canvas
@@ -99,7 +104,7 @@ pub view Stage() {
       <buttons.Buttons
         can_zoom_in={true}
         can_zoom_out={not viewpoint.is_overview}
-        on.zoom={screening.zoom_by(doubled(value))}
+        on.zoom={press_zoom_button(value)}
       />
     }
     <p class="news" role="status">{news.line}</p>
