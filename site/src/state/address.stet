@@ -36,11 +36,8 @@ task write {
   restart on estate.chosen, @moved, screening.is_watching, sheet.is_open
 
   shown = if screening.is_watching { "film" } else { "orchard" }
-  number = link.write_id(estate.chosen)
-  match (sheet.is_open, @moved.is_empty()) {
-    (false, true) => router.replace("?copy={number}&view={shown}")
-    (false, false) => router.replace("?copy={number}&view={shown}&moved={@moved}")
-    (true, true) => router.replace("?copy={number}&view={shown}&sheet=open")
-    (true, false) => router.replace("?copy={number}&view={shown}&sheet=open&moved={@moved}")
-  }
+  var address: Href = "?copy={link.write_id(estate.chosen)}&view={shown}"
+  if sheet.is_open { address = "{address}&sheet=open" }
+  if not @moved.is_empty() { address = "{address}&moved={@moved}" }
+  router.replace(address)
 }
