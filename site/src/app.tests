@@ -1,6 +1,8 @@
 // What holds of the page as a whole. Each part's own tests are beside it.
 import test_tabs { BrowserTab, css, role, wait }
-import ./driving { canvas, open_still }
+import ./driving {
+  aim_at, canvas, copy_title, heirs, hold_comma, news_line, open_still, pear_count, sentence,
+}
 
 with test_tabs
 
@@ -63,4 +65,28 @@ test "the page survives someone who presses anything" {
   set_time_limit(240s)
   tab = open_still("/", frame_rate: 2)
   tab.run_random_steps(40)
+}
+
+test "README.md's first visit goes as it says" {
+  set_time_limit(120s)
+  tab = open_still("/", frame_rate: 4)
+  expect copy_title(tab) == "Copy No. 7" and sentence(tab) == "Mary Ann Lee, and Rose"
+  expect pear_count(tab) == "44,484"
+
+  hold_comma(tab, :after_lee)
+  aim_at(tab, :after_ann)
+  tab.pointer_up()
+  expect heirs(tab) == ["Mary Ann", "Lee", "Rose"] and pear_count(tab) == "46,162"
+  expect news_line(tab) == "The lamps changed in 36,000 houses."
+
+  tab.click("Watch its forty years")
+  tab.click("Pause")
+  tab.click(css(".program button", showing: "Mary Ann keeps a lantern under it all night"))
+  expect tab.has_text(css(".title-card"), "Mary Ann keeps a lantern under it all night")
+
+  tab.click("Put back 1 comma")
+  expect tab.has_text(css(".title-card"), "Mary Ann Lee wraps it in her furs")
+
+  tab.click("See the whole orchard")
+  expect pear_count(tab) == "44,484" and tab.is_disabled("Zoom out")
 }
